@@ -1,0 +1,19 @@
+# Notes
+
+## Open questions about the spec
+- **Why can't a wave reach a build?** The spec doesn't say. Here a wave may list the builds that it
+  draws from. Audiences only widen: a wave takes in all or none of each earlier wave's builds.
+  Otherwise, whether it has enough cars left would depend on the luck of the earlier draws.
+- **Which waves are "early"?** Here, those that start on the plan's first day. Each build that they
+  miss is named with the first wave that can reach it, so a wider reading can be read off too.
+- **What's a "needless halt"?** Here, a halt when the update has no fault, caused by false reports.
+- **What's a plan's "worst case"?** Here, the suspected fault that reaches the most affected cars on
+  average. The unluckiest single outcome is nearly always "nobody reports", whatever the plan.
+
+## Rules that must always hold
+1. No car is updated twice.
+2. A report influences only waves that start after it arrives.
+3. The chances of halting at each wave and of finishing total exactly one.
+4. Every figure is exact until it's printed, and rounding never shows a risk as none or as certain.
+5. Every build that the early waves can't reach is named.
+6. No candidate plan has a milder worst case than the one that's recommended.
