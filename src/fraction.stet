@@ -1,0 +1,98 @@
+// Exact fractions that are never negative.
+//
+// A rollout's chances have many thousands of digits, and reducing one costs far more than adding or
+// comparing it. So arithmetic doesn't reduce, and `compare` is the way to test for the same value.
+
+import big { Nat }
+
+pub data Fraction { numerator: Nat, denominator: Nat } where not denominator.is_zero()
+
+pub fn nat(number: Int) -> Nat {
+  require number >= 0
+  claim result.value() == number
+
+  Nat.from_u64(u64(number))
+}
+
+pub fn Fraction.of(numerator: Int, denominator: Int = 1) -> Fraction {
+  require numerator >= 0, denominator > 0
+
+  Fraction { numerator: nat(numerator), denominator: nat(denominator) }
+}
+
+// Reads a decimal such as 0.025, a percentage such as 2.5% or a ratio such as 1/40.
+pub fn Fraction.parse(text: Str) -> Fraction? {
+  if text.strip_suffix("%") is some(percent) {
+    return (try parse_decimal(percent)).mul(Fraction.of(1, 100)).reduced()
+  }
+
+  (above, some(below)) = text.cut('/') else return (try parse_decimal(text)).reduced()
+  denominator = try Nat.parse_decimal(below)
+  if denominator.is_zero() { return none }
+  Fraction { numerator: try Nat.parse_decimal(above), denominator }.reduced()
+}
+
+fn parse_decimal(text: Str) -> Fraction? {
+  (whole, after_point) = text.cut('.')
+  if whole.is_empty() or after_point == "" { return none }
+  places = after_point else ""
+  Fraction {
+    numerator: try Nat.parse_decimal(whole + places),
+    denominator: nat(10).pow(places.size),
+  }
+}
+
+pub fn Fraction.is_zero(self) -> Bool { @numerator.is_zero() }
+
+pub fn Fraction.is_one(self) -> Bool { @numerator == @denominator }
+
+pub spec fn Fraction.is_at_most(self, other: Fraction) -> Bool {
+  @numerator.value() * other.denominator.value() <= other.numerator.value() * @denominator.value()
+}
+
+// Returns -1, 0 or 1 as this is less than, equal to or more than `other`.
+pub fn Fraction.compare(self, other: Fraction) -> Int {
+  claim (result <= 0) == @is_at_most(other)
+  claim (result >= 0) == other.is_at_most(self)
+
+  @numerator.mul(other.denominator).compare(other.numerator.mul(@denominator))
+}
+
+pub fn Fraction.add(self, other: Fraction) -> Fraction {
+  Fraction {
+    numerator: @numerator.mul(other.denominator).add(other.numerator.mul(@denominator)),
+    denominator: @denominator.mul(other.denominator),
+  }
+}
+
+pub fn Fraction.mul(self, other: Fraction) -> Fraction {
+  Fraction {
+    numerator: @numerator.mul(other.numerator),
+    denominator: @denominator.mul(other.denominator),
+  }
+}
+
+// Returns the same value in lowest terms.
+pub fn Fraction.reduced(self) -> Fraction {
+  common = @numerator.gcd(@denominator)
+  Fraction {
+    numerator: divide_exactly(@numerator, common),
+    denominator: divide_exactly(@denominator, common),
+  }
+}
+
+// Divides by a known factor. A remainder would mean a bug, so it panics instead of rounding.
+pub fn divide_exactly(multiple: Nat, factor: Nat) -> Nat {
+  claim result.value() * factor.value() == multiple.value()
+
+  division = multiple.div_rem(factor) else panic("the factor isn't zero")
+  if not division.remainder.is_zero() { panic("the factor divides its multiple") }
+  division.quotient
+}
+
+// Writes the value in lowest terms, as in 3/8 or 2.
+pub fn Fraction.exact_text(self) -> Text {
+  lowest = @reduced()
+  if lowest.denominator == nat(1) { return "{lowest.numerator}" }
+  "{lowest.numerator}/{lowest.denominator}"
+}
