@@ -96,3 +96,18 @@ pub fn Fraction.exact_text(self) -> Text {
   if lowest.denominator == nat(1) { return "{lowest.numerator}" }
   "{lowest.numerator}/{lowest.denominator}"
 }
+
+// Returns the smallest denominator that all of `fractions` can be written over as they stand.
+pub fn common_denominator(fractions: [Fraction]) -> Nat {
+  var common = nat(1)
+  for fraction in fractions {
+    common = common.mul(divide_exactly(fraction.denominator, common.gcd(fraction.denominator)))
+  }
+
+  common
+}
+
+// Returns the numerator that this value has over `common`, which is a multiple of its denominator.
+pub fn Fraction.numerator_over(self, common: Nat) -> Nat {
+  @numerator.mul(divide_exactly(common, @denominator))
+}
