@@ -1,0 +1,35 @@
+// Finds the builds that a plan's early waves can't reach. The early waves are those that start on
+// its first day.
+
+import ./fleet { Build }
+import ./plan { Plan, Wave }
+
+// `first_wave` is the index of the first wave that can reach the build, if any can.
+pub data LateBuild { build: Build, first_wave: Size? }
+
+fn can_reach(wave: Wave, build: Build) -> Bool {
+  claim result == (build.cars != 0 and wave.builds.has(build.name))
+
+  build.cars > 0 and wave.builds.has(build.name)
+}
+
+spec fn is_reached_early(waves: [Wave], build: Build) -> Bool {
+  any wave in waves { wave.day == waves[0].day and can_reach(wave, build) }
+}
+
+pub fn late_builds(plan: Plan) -> List<LateBuild> {
+  claim every build in plan.fleet.builds {
+    is_reached_early(plan.waves, build) or result.any(late => late.build == build)
+  }
+
+  claim every late in result { not is_reached_early(plan.waves, late.build) }
+
+  plan.fleet.builds
+    .filter(
+      build => not plan.waves.any(wave => wave.day == plan.waves[0].day and can_reach(wave, build))
+    )
+    .map(build => LateBuild {
+      build,
+      first_wave: plan.waves.find_where(wave => can_reach(wave, build)),
+    })
+}
