@@ -67,8 +67,10 @@ pub data Odds { heard: Nat, silent: Nat }
 // The odds for a car that has the fault, and for one that doesn't.
 pub data WaveOdds { affected: Odds, unaffected: Odds }
 
-// Returns what the two weights of every Odds add up to.
-pub fn Reporting.whole(self) -> Nat { @chance_denominator().mul(@delays.whole) }
+// Returns what the two weights add up to, which is the same for both kinds of car.
+pub fn WaveOdds.whole(self) -> Nat { @affected.heard.add(@affected.silent) }
+
+fn Reporting.whole(self) -> Nat { @chance_denominator().mul(@delays.whole) }
 
 fn Reporting.chance_denominator(self) -> Nat { common_denominator([@fault_chance, @false_chance]) }
 
