@@ -59,9 +59,10 @@ pub fn Fraction.compare(self, other: Fraction) -> Int {
 }
 
 pub fn Fraction.add(self, other: Fraction) -> Fraction {
+  common = common_denominator([copy self, other])
   Fraction {
-    numerator: @numerator.mul(other.denominator).add(other.numerator.mul(@denominator)),
-    denominator: @denominator.mul(other.denominator),
+    numerator: @numerator_over(common).add(other.numerator_over(common)),
+    denominator: common,
   }
 }
 

@@ -1,0 +1,89 @@
+// Follows a plan's halt rule for one scenario, over every way that the draws and reports can fall.
+//
+// Reports only add up, so a wave starts exactly when too few have arrived by its day, whatever
+// happened on earlier days. Each wave can therefore be worked out by itself, from the odds that the
+// cars of each earlier wave are heard from in time for it.
+
+import ./endings { Endings }
+import ./fleet { BuildNames }
+import ./fraction { Fraction, nat }
+import ./plan { Plan, Wave }
+import ./pool { Pool }
+import ./reporting { Reporting }
+import ./tally { Tally }
+
+// `affected_reached` is the expected number of affected cars that get the update.
+pub data Outcome { endings: Endings, affected_reached: Fraction }
+
+pub fn follow(plan: Plan, affected: BuildNames, reporting: Reporting) -> Outcome {
+  var starts = List<Fraction>(), affected_reached = Fraction.of(0)
+  for at, wave in plan.waves {
+    var groups = fresh_groups(plan, affected)
+    for earlier in plan.waves[..at] {
+      var group = take_group(edit groups, earlier.builds)
+      group.pool.draw(earlier.cars, reporting.odds(earlier.day, wave.day))
+      groups.push(group)
+    }
+
+    prospect = prospect_of(wave, groups, plan.halt_at_reports)
+    starts.push(prospect.starts)
+    affected_reached = affected_reached.add(prospect.affected_reached)
+  }
+
+  Outcome { endings: Endings(starts), affected_reached }
+}
+
+// The cars of some builds. Groups share no build, so their draws and reports are independent.
+type Group { builds: BuildNames, pool: Pool }
+
+fn fresh_groups(plan: Plan, affected: BuildNames) -> List<Group> {
+  plan.fleet.builds.map(build => Group {
+    builds: Set.of([build.name]),
+    pool: Pool(
+      plan.halt_at_reports,
+      build.cars,
+      if affected.has(build.name) { build.cars } else { 0 },
+    ),
+  })
+}
+
+// Removes the groups that make up `builds`, and returns them as one. No plan splits a group.
+fn take_group(edit groups: List<Group>, builds: BuildNames) -> Group {
+  at = groups.find_where(group => builds.has_all(group.builds)) else panic("a wave has cars")
+  var pool = groups.remove(at).pool
+  for group in groups {
+    if builds.has_all(group.builds) { pool = pool.joined(group.pool) }
+  }
+
+  groups.retain(group => not builds.has_all(group.builds))
+  Group { builds, pool }
+}
+
+// The chance that a wave starts, and the expected number of affected cars that it updates.
+type Prospect { starts: Fraction, affected_reached: Fraction }
+
+fn prospect_of(wave: Wave, groups: [Group], halt_at: Int) -> Prospect {
+  // `exposed` counts each outcome once for every affected car that the wave could draw.
+  var reports = Tally.no_reports(halt_at), exposed = Tally.zero(halt_at)
+  var whole = nat(1), candidates = 0
+  for group in groups {
+    group_reports = group.pool.reports()
+    exposed = exposed.mul(group_reports)
+    if wave.builds.has_all(group.builds) {
+      exposed.add_product(reports, group.pool.reports_per_affected_left())
+      candidates += group.pool.cars_left
+    }
+
+    reports = reports.mul(group_reports)
+    whole = whole.mul(group.pool.whole)
+  }
+
+  // If the wave starts, every candidate is as likely to be in it as any other.
+  chance_of_draw = Fraction.of(wave.cars, candidates)
+  Prospect {
+    starts: Fraction { numerator: reports.total(), denominator: whole },
+    affected_reached: Fraction { numerator: exposed.total(), denominator: whole }.mul(
+      chance_of_draw
+    ),
+  }
+}
