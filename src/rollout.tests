@@ -1,3 +1,5 @@
+import ./fleet { Cars }
+import ./model { Model, ModelBuild, ModelWave }
 import ./reporting { DelayShare, Delays }
 import ./samples { builds_of, fleet_of }
 
@@ -52,4 +54,83 @@ test "a fault in a build that only the last wave reaches is never caught" {
   plan.add_wave(0, builds_of("a"), :exactly(3))
   plan.add_wave(9, builds_of("ab"), :rest)
   expect summary(plan, "b", after_days(0, Fraction.of(1), Fraction.of(0))) == "0 0 | 1 | 7"
+}
+
+type UpTo3 = Int where 0 <= it <= 3
+
+table Odds  | in_12: Int {
+  sometimes | 4
+  usually   | 9
+  always    | 12
+  no_chance | 0
+}
+
+table Audience | letters: Str {
+  all_three    | "abc"
+  a_and_b      | "ab"
+  b_and_c      | "bc"
+  only_a       | "a"
+  only_c       | "c"
+}
+
+data Step { days_later: UpTo3, audience: Audience, extra_cars: UpTo3 }
+
+data Case {
+  spare_cars: [UpTo3; 3],
+  is_affected: [Bool; 3],
+  steps: [Step; 5],
+  fault_odds: Odds,
+  false_odds: Odds,
+  delays: [UpTo3; 2],
+  extra_reports: UpTo3,
+}
+
+fn check_against_model(case: Case) {
+  counts: List<Cars> = case.spare_cars.map(cars => cars + 1)
+  var plan = Plan("generated", case.extra_reports + 1, fleet_of(counts))
+  var waves = List<ModelWave>(), day = 0
+  for step in case.steps {
+    day += step.days_later
+    cars = step.extra_cars + 1
+    plan.add_wave(day, builds_of(step.audience.letters), :exactly(cars)) catch _ { continue }
+    builds: List<Size> = step.audience.letters.bytes.map(letter => Int(letter - 'a'))
+    waves.push(ModelWave { day, builds, cars })
+  }
+
+  delays: List<(Int, Fraction)> = [
+    (case.delays[0], Fraction.of(2, 5)),
+    (case.delays[1], Fraction.of(3, 5)),
+  ]
+  builds = List.filled_by(3, at => {
+    odds = if case.is_affected[at] { case.fault_odds } else { case.false_odds }
+    ModelBuild {
+      cars: counts[at],
+      is_affected: case.is_affected[at],
+      reports: Fraction.of(odds.in_12, 12),
+      keeps_quiet: Fraction.of(12 - odds.in_12, 12),
+    }
+  })
+
+  expected = Model { builds, waves, delays, halt_at: case.extra_reports + 1 }.play()
+
+  var affected = BuildNames()
+  for at, build in plan.fleet.builds {
+    if case.is_affected[at] { affected.add(build.name) }
+  }
+
+  outcome = follow(plan, affected, Reporting {
+    fault_chance: Fraction.of(case.fault_odds.in_12, 12).reduced(),
+    false_chance: Fraction.of(case.false_odds.in_12, 12).reduced(),
+    delays: Delays(delays.map(((days, share)) => DelayShare { days, share })),
+  })
+
+  for at, halt in expected.halts { expect outcome.endings.halt_before(at).reduced() == halt }
+  expect outcome.endings.finish().reduced() == expected.finishes
+  expect outcome.endings.any_halt().add(expected.finishes).is_one()
+  expect outcome.affected_reached.reduced() == expected.affected_reached
+}
+
+test "matches a model that plays out every history" (case: Case) {
+  set_time_limit(120s)
+  check_against_model(case)
 }
