@@ -1,0 +1,138 @@
+// What the release team supplies, and how it's read from JSON.
+
+import json { Node }
+import ./fleet { Build, BuildNames, Fleet }
+import ./fraction { Fraction }
+import ./plan { Plan, WaveSize }
+import ./reporting { Chance, DelayShare, Delays, Reporting }
+
+// A suspected fault affects every car of these builds, and no other.
+pub data Fault { name: Text, builds: BuildNames, reporting: Reporting }
+
+pub data Study { fleet: Fleet, reporting: Reporting, faults: List<Fault>, plans: List<Plan> }
+  where not faults.is_empty(), not plans.is_empty()
+
+pub fn Study.parse(source: [u8]) -> Study {
+  document = json.parse(source)
+  document.deny_unknown_names(["fleet", "reporting", "faults", "plans"])
+  fleet = read_fleet(document.at("fleet"))
+  reporting = read_reporting(document.at("reporting"))
+  faults =
+    read_named(document.at("faults"), (node, name) => read_fault(node, name, fleet, reporting))
+  plans = read_named(document.at("plans"), (node, name) => read_plan(node, name, fleet))
+  Study { fleet, reporting, faults, plans }
+}
+
+fn read_fleet(node: Node) -> Fleet {
+  var builds = List<Build>(), total = 0
+  for entry in node.entries() {
+    check_name(entry.value, entry.name)
+    cars = entry.value.int(min: 0)
+    total = total.checked_add(cars) else fail node.error("has too many cars to count")
+    builds.push(Build { name: entry.name, cars })
+  }
+
+  if total == 0 { fail node.error("has no cars") }
+  Fleet { builds }
+}
+
+fn read_reporting(node: Node) -> Reporting {
+  node.deny_unknown_names(["fault_chance", "false_chance", "delays"])
+  fault_chance = read_chance(node.at("fault_chance"))
+  false_chance = read_chance(node.at("false_chance"))
+  shares = node.at("delays").list(delay => {
+    delay.deny_unknown_names(["days", "share"])
+    DelayShare { days: delay.at("days").int(min: 0), share: read_chance(delay.at("share")) }
+  })
+
+  delays = Delays(shares) catch wrong {
+    if wrong.total.compare(Fraction.of(1)) < 0 {
+      fail node.at("delays").error("the shares total less than 100%")
+    }
+
+    fail node.at("delays").error("the shares total more than 100%")
+  }
+
+  Reporting { fault_chance, false_chance, delays }
+}
+
+// A JSON number is read from its digits, so 0.1 is exactly a tenth.
+fn read_chance(node: Node) -> Chance {
+  parsed = match node.value() {
+    :number(text) | :text(text) => Fraction.parse(text)
+    :missing => fail node.error("is needed")
+    else => none
+  }
+
+  if parsed is some(fraction) and Chance.of(fraction) is some(chance) { return chance }
+  fail node.error("must be a chance from 0 to 1, written like 0.025, \"2.5%\" or \"1/40\"")
+}
+
+// Reads a list of one or more objects that have different names.
+fn read_named<T: Owned>(list: Node, read_item: fn(Node, Str) -> T fails json.Error) -> List<T> {
+  var names = Set<Text>()
+  list.list(min_items: 1, node => {
+    name = node.at("name").text()
+    check_name(node.at("name"), name)
+    if names.has(name) { fail node.at("name").error("is already used") }
+    names.add(name)
+    read_item(node, name)
+  })
+}
+
+// Names are printed, so they mustn't be able to forge a line of the report.
+fn check_name(node: Node, name: Str) {
+  if name.is_blank() or name.char_list().any(letter => letter.is_unsafe_to_print()) {
+    fail node.error("a name can't be blank or have control characters")
+  }
+}
+
+fn read_builds(list: Node, fleet: Fleet) -> BuildNames {
+  known = fleet.names()
+  names = list.list(min_items: 1, node => {
+    name = node.text()
+    if not known.has(name) { fail node.error("isn't a build in the fleet") }
+    name
+  })
+
+  Set.of(names)
+}
+
+fn read_fault(node: Node, name: Str, fleet: Fleet, usual: Reporting) -> Fault {
+  node.deny_unknown_names(["name", "builds", "fault_chance"])
+  builds = read_builds(node.at("builds"), fleet)
+  own_chance = node.at("fault_chance")
+  fault_chance = if own_chance.has_value() { read_chance(own_chance) } else { usual.fault_chance }
+  Fault { name, builds, reporting: Reporting { ..usual, fault_chance } }
+}
+
+fn read_plan(node: Node, name: Str, fleet: Fleet) -> Plan {
+  node.deny_unknown_names(["name", "halt_at_reports", "waves"])
+  var plan = Plan(name, node.at("halt_at_reports").int(min: 1), fleet)
+  for wave in node.at("waves").items() { read_wave(wave, edit plan) }
+  if plan.waves.is_empty() { fail node.at("waves").error("needs at least one wave") }
+  plan
+}
+
+fn read_wave(node: Node, edit plan: Plan) {
+  node.deny_unknown_names(["day", "cars", "builds"])
+  day = node.at("day").int(min: 0)
+  size = read_wave_size(node.at("cars"))
+  listed = node.at("builds")
+  builds = if listed.has_value() { read_builds(listed, plan.fleet) } else { plan.fleet.names() }
+  plan.add_wave(day, builds, size) catch refusal {
+    fail match refusal {
+      :starts_too_early(previous) =>
+        node.at("day").error("is before the previous wave's, {previous}")
+      :splits_wave(number) =>
+        listed.error("must have all of wave {number}'s builds, or none of them")
+      :too_few_cars(left) => node.at("cars").error("the wave's builds have {left} left to update")
+    }
+  }
+}
+
+fn read_wave_size(node: Node) -> WaveSize {
+  if node.as_text() == "rest" { return :rest }
+  if node.as_int() is some(cars) and cars >= 1 { return :exactly(cars) }
+  fail node.error("must be a whole number from 1 up, or \"rest\"")
+}
