@@ -1,0 +1,107 @@
+import server/scenarios { CommandResult, run_command }
+import ./samples { small_study }
+
+fn with_tool(scene: fn()) {
+  files: [(Str, [u8])] = [("study.json", small_study)]
+  scenarios.run(main, autostart: false, files: files, scene)
+}
+
+// Each of these figures was worked out by hand.
+const small_report = `
+  Fleet: 5 cars in 2 builds
+
+  Plan "open", which halts at 1 report
+    wave  day  cars  drawn from
+       1    0     1  the whole fleet
+       2    2     4  the whole fleet
+
+    The early waves (day 0) can reach every build.
+
+    With no fault
+      halts before wave 2  10.000%  exactly 1/10
+      finishes             90.000%  exactly 9/10
+      needless halt        10.000%  exactly 1/10
+
+    With fault "brakes", which affects 2 cars
+      halts before wave 2                46.000%  exactly 23/50
+      finishes                           54.000%  exactly 27/50
+      affected cars reached, on average     1.48  exactly 37/25
+
+    With fault "radio", which affects 3 cars
+      halts before wave 2                34.000%  exactly 17/50
+      finishes                           66.000%  exactly 33/50
+      affected cars reached, on average     2.28  exactly 57/25
+
+  Plan "new first", which halts at 1 report
+    wave  day  cars  drawn from
+       1    0     2  new
+       2    3     3  the whole fleet
+
+    The early waves (day 0) can't reach:
+      old (2 cars): not until wave 2, on day 3
+
+    With no fault
+      halts before wave 2  19.000%  exactly 19/100
+      finishes             81.000%  exactly 81/100
+      needless halt        19.000%  exactly 19/100
+
+    With fault "brakes", which affects 2 cars
+      halts before wave 2                19.000%  exactly 19/100
+      finishes                           81.000%  exactly 81/100
+      affected cars reached, on average     1.62  exactly 81/50
+
+    With fault "radio", which affects 3 cars
+      halts before wave 2                75.000%  exactly 3/4
+      finishes                           25.000%  exactly 1/4
+      affected cars reached, on average     2.25  exactly 9/4
+
+  Worst cases
+    plan       worst fault  cars reached  needless halt
+    open       radio                2.28        10.000%
+    new first  radio                2.25        19.000%
+
+  Mildest worst case: plan "new first"
+  `
+
+test "reports on a study from a file or standard input" with scenarios {
+  with_tool(() => {
+    expect run_command("--exact study.json") == CommandResult { stdout: "{small_report}\n" }
+
+    rounded = small_report.lines().map(line => "{line.cut_text("  exactly").0}\n").join("")
+    expect run_command("-", input: small_study) == CommandResult { stdout: rounded }
+  })
+}
+
+test "a plan that wins by stopping short says so, and names the build it never reaches"
+    with scenarios {
+  with_tool(() => {
+    output = run_command("-", input: small_study.replace(`, {"day": 3, "cars": 3}`, "")).stdout
+    expect output.contains("    old (2 cars): no wave can\n  This plan never updates 3 cars.\n")
+    expect output.ends_with("plan \"new first\"\n  This plan never updates 3 cars.\n")
+  })
+}
+
+test "a tie is named" with scenarios {
+  with_tool(() => {
+    too_late = small_study.replace(`"days": 1`, `"days": 99`)
+    expect run_command("-", input: too_late).stdout.ends_with(
+      "plan \"open\"\n  It ties with \"new first\", and is no likelier to halt needlessly.\n"
+    )
+  })
+}
+
+test "a mistake is reported with its place, and nothing is printed" with scenarios {
+  with_tool(() => {
+    expect run_command("-", input: small_study.replace(`"rest"`, "5")) == CommandResult {
+      exit_code: 1,
+      stderr: "cars-reached: \"plans[0].waves[1].cars\": the wave's builds have 4 left to update\n",
+    }
+
+    expect run_command("-", input: "\{\n\"fleet\": ,\n}").stderr
+      .starts_with("cars-reached: line 2: ")
+    expect run_command("-", input: [0xff]).exit_code == 1
+    expect run_command("none")
+      == CommandResult { exit_code: 2, stderr: "cars-reached: \"none\": no such file or folder\n" }
+    expect run_command("").exit_code == 2
+  })
+}
