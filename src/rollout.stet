@@ -67,23 +67,21 @@ fn prospect_of(wave: Wave, groups: [Group], halt_at: Int) -> Prospect {
   var reports = Tally.no_reports(halt_at), exposed = Tally.zero(halt_at)
   var whole = nat(1), candidates = 0
   for group in groups {
-    group_reports = group.pool.reports()
-    exposed = exposed.mul(group_reports)
+    summary = group.pool.summary()
+    exposed = exposed.mul(summary.reports)
     if wave.builds.has_all(group.builds) {
-      exposed.add_product(reports, group.pool.reports_per_affected_left())
-      candidates += group.pool.cars_left
+      exposed.add_product(reports, summary.per_affected_left)
+      candidates += summary.cars_left
     }
 
-    reports = reports.mul(group_reports)
-    whole = whole.mul(group.pool.whole)
+    reports = reports.mul(summary.reports)
+    whole = whole.mul(summary.whole)
   }
 
   // If the wave starts, every candidate is as likely to be in it as any other.
-  chance_of_draw = Fraction.of(wave.cars, candidates)
+  affected_candidates = Fraction { numerator: exposed.total(), denominator: whole }
   Prospect {
     starts: Fraction { numerator: reports.total(), denominator: whole },
-    affected_reached: Fraction { numerator: exposed.total(), denominator: whole }.mul(
-      chance_of_draw
-    ),
+    affected_reached: affected_candidates.mul(Fraction.of(wave.cars, candidates)),
   }
 }

@@ -5,6 +5,7 @@
 // more reports can't undo a halt. Weights are whole numbers, and their owner keeps the denominator.
 
 import big { Integer }
+import ./fraction { divide_exactly }
 import ./plan { Positive }
 import ./reporting { Odds }
 
@@ -51,6 +52,24 @@ pub fn Tally.mul(self, other: Tally) -> Tally {
   var product = Tally.zero(@halt_at)
   product.add_product(self, other)
   product
+}
+
+// Undoes a multiplication by `factor`, whose weight for no reports mustn't be zero.
+pub fn Tally.divided_by(self, factor: Tally) -> Tally {
+  var quotient = List<Integer>()
+  for reports, weight in @weights {
+    var rest = weight
+    for own in 1..min(factor.weights.size, reports + 1) {
+      rest = rest.sub(factor.weights[own].mul(quotient[reports - own]))
+    }
+
+    magnitude = divide_exactly(rest.magnitude, factor.weights[0].magnitude)
+    quotient.push(
+      Integer.from_sign_and_magnitude(rest.negative != factor.weights[0].negative, magnitude)
+    )
+  }
+
+  Tally { halt_at: @halt_at, weights: quotient }
 }
 
 // Returns the weight of there being too few reports to halt.

@@ -25,3 +25,8 @@ test "tallies of different lengths add up" {
   sum.add(Tally.no_reports(3))
   expect sum.text() == "52 24 6"
 }
+
+test "dividing undoes multiplying" {
+  factor = car(4, 2, 7).scaled(each(3, -3))
+  expect four_coins(4).mul(factor).divided_by(factor) == four_coins(4)
+}
