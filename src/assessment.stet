@@ -1,5 +1,6 @@
 // Runs every plan against every scenario, and finds the plan with the mildest worst case.
 
+import parallel
 import ./fleet { BuildNames }
 import ./fraction { Fraction }
 import ./plan { Plan }
@@ -11,14 +12,16 @@ pub data Assessment { without_fault: Outcome, by_fault: List<Outcome> } where by
 
 // Returns an assessment for each of the study's plans, in order.
 pub fn assess(study: Study) -> List<Assessment> {
-  study.plans.map(plan => assess_plan(plan, study))
+  parallel.map(study.plans, plan => assess_plan(plan, study))
 }
 
 fn assess_plan(plan: Plan, study: Study) -> Assessment {
-  Assessment {
-    without_fault: follow(plan, BuildNames(), study.reporting),
-    by_fault: study.faults.map(fault => follow(plan, fault.builds, fault.reporting)),
-  }
+  (without_fault, by_fault) = parallel.both_complete(
+    () => follow(plan, BuildNames(), study.reporting),
+    () => parallel.map(study.faults, fault => follow(plan, fault.builds, fault.reporting)),
+  )
+
+  Assessment { without_fault, by_fault }
 }
 
 pub fn Assessment.needless_halt(self) -> Fraction { @without_fault.endings.any_halt() }

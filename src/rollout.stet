@@ -7,7 +7,7 @@
 import ./endings { Endings }
 import ./fleet { BuildNames }
 import ./fraction { Fraction, nat }
-import ./plan { Plan, Wave }
+import ./plan { Plan, Positive, Wave }
 import ./pool { Pool }
 import ./reporting { Reporting }
 import ./tally { Tally }
@@ -17,15 +17,8 @@ pub data Outcome { endings: Endings, affected_reached: Fraction }
 
 pub fn follow(plan: Plan, affected: BuildNames, reporting: Reporting) -> Outcome {
   var starts = List<Fraction>(), affected_reached = Fraction.of(0)
-  for at, wave in plan.waves {
-    var groups = fresh_groups(plan, affected)
-    for earlier in plan.waves[..at] {
-      var group = take_group(edit groups, earlier.builds)
-      group.pool.draw(earlier.cars, reporting.odds(earlier.day, wave.day))
-      groups.push(group)
-    }
-
-    prospect = prospect_of(wave, groups, plan.halt_at_reports)
+  for at in 0..plan.waves.size {
+    prospect = prospect_of(plan, at, affected, reporting)
     starts.push(prospect.starts)
     affected_reached = affected_reached.add(prospect.affected_reached)
   }
@@ -36,14 +29,10 @@ pub fn follow(plan: Plan, affected: BuildNames, reporting: Reporting) -> Outcome
 // The cars of some builds. Groups share no build, so their draws and reports are independent.
 type Group { builds: BuildNames, pool: Pool }
 
-fn fresh_groups(plan: Plan, affected: BuildNames) -> List<Group> {
-  plan.fleet.builds.map(build => Group {
-    builds: Set.of([build.name]),
-    pool: Pool(
-      plan.halt_at_reports,
-      build.cars,
-      if affected.has(build.name) { build.cars } else { 0 },
-    ),
+fn fresh_groups(plan: Plan, affected: BuildNames, halt_at: Positive) -> List<Group> {
+  plan.fleet.builds.map(build => {
+    affected_cars = if affected.has(build.name) { build.cars } else { 0 }
+    Group { builds: Set.of([build.name]), pool: Pool(halt_at, build.cars, affected_cars) }
   })
 }
 
@@ -62,7 +51,24 @@ fn take_group(edit groups: List<Group>, builds: BuildNames) -> Group {
 // The chance that a wave starts, and the expected number of affected cars that it updates.
 type Prospect { starts: Fraction, affected_reached: Fraction }
 
-fn prospect_of(wave: Wave, groups: [Group], halt_at: Int) -> Prospect {
+fn prospect_of(plan: Plan, at: Size, affected: BuildNames, reporting: Reporting) -> Prospect {
+  wave = plan.waves[at]
+
+  // If there are too few cars to make enough reports, it's quicker to hear from none of them.
+  can_halt = plan.waves[..at].sum(earlier => earlier.cars) >= plan.halt_at_reports
+  halt_at = if can_halt { plan.halt_at_reports } else { 1 }
+  var groups = fresh_groups(plan, affected, halt_at)
+  for earlier in plan.waves[..at] {
+    heard_before = if can_halt { wave.day } else { earlier.day }
+    var group = take_group(edit groups, earlier.builds)
+    group.pool.draw(earlier.cars, reporting.odds(earlier.day, heard_before))
+    groups.push(group)
+  }
+
+  combine(groups, wave, halt_at)
+}
+
+fn combine(groups: [Group], wave: Wave, halt_at: Positive) -> Prospect {
   // `exposed` counts each outcome once for every affected car that the wave could draw.
   var reports = Tally.no_reports(halt_at), exposed = Tally.zero(halt_at)
   var whole = nat(1), candidates = 0

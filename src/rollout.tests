@@ -134,3 +134,12 @@ test "matches a model that plays out every history" (case: Case) {
   set_time_limit(120s)
   check_against_model(case)
 }
+
+test "a plan that can never halt is quick, and reaches every affected car" {
+  var plan = Plan("no brakes", Int.max_value(), fleet_of([400, 600]))
+  plan.add_wave(0, builds_of("ab"), :exactly(100))
+  plan.add_wave(2, builds_of("ab"), :exactly(500))
+  plan.add_wave(4, builds_of("ab"), :rest)
+  expect summary(plan, "a", after_days(2, Fraction.of(1, 2), Fraction.of(1, 9)))
+    == "0 0 0 | 1 | 400"
+}
