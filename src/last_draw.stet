@@ -9,6 +9,7 @@
 // in (1 + at)^A (1 + ut)^U, and they follow from differentiating that by t.
 
 import ./fleet { Cars }
+import ./fraction { nat }
 import ./plan { Positive }
 import ./reporting { WaveOdds }
 import ./tally { Tally }
@@ -22,10 +23,6 @@ pub fn Draw.tally_after(
   pool_size: Cars,
   halt_at: Positive,
 ) -> Tally {
-  var total = Tally.zero(halt_at)
-  counts = before.keys()
-  fewest = counts.min() else return total
-  most = counts.max() else return total
   draws = Draws {
     halt_at,
     pool_size,
@@ -34,21 +31,23 @@ pub fn Draw.tally_after(
     unaffected_car: Tally.one_car(halt_at, @odds.unaffected),
   }
 
-  // The shortcut divides by `u`, which it can't if every unaffected car is heard from.
-  has_shortcut = not @odds.unaffected.silent.is_zero()
-  var previous = Tally.zero(halt_at), current = Tally.zero(halt_at)
-  for affected in fewest..=most {
-    next = if has_shortcut and affected - fewest >= 2 {
-      draws.with_one_more_affected(affected - 1, previous, current)
-    } else {
-      draws.from_scratch(affected)
-    }
+  // Folding divides by `u`, which it can't if every unaffected car is heard from.
+  silent = @odds.unaffected.silent
+  if before.size <= 2 or silent.is_zero() { return draws.sum_from_scratch(before) }
 
-    previous = replace(edit current, next)
-    if before.get(affected) is some(tally) { total.add_product(tally, current) }
-  }
+  // Fold the terms into the lowest two, so that only those need the huge numbers in a Q. Scaling
+  // them first keeps every division exact: a fold divides by U, and by `u`, which costs a factor
+  // of `silent` for each fold and one more for each count of reports.
+  counts = before.keys().sorted()
+  (lowest, highest) = (counts[0], counts[counts.size - 1])
+  var scale = silent.pow(highest - lowest + halt_at)
+  for affected in lowest + 1..highest { scale = scale.mul(nat(pool_size - affected)) }
+  scaling = Tally.constant(halt_at, scale)
 
-  total
+  var terms = Map<Int, Tally>()
+  for affected, tally in before { terms[affected] = tally.mul(scaling) }
+  for affected in reverse lowest + 1..highest { draws.fold_next_term(edit terms, affected) }
+  draws.sum_from_scratch(terms).divided_by(scaling)
 }
 
 type Draws {
@@ -57,6 +56,12 @@ type Draws {
   cars: Positive,
   affected_car: Tally,
   unaffected_car: Tally,
+}
+
+fn Draws.sum_from_scratch(self, terms: Map<Int, Tally>) -> Tally {
+  var total = Tally.zero(@halt_at)
+  for affected, tally in terms { total.add_product(tally, @from_scratch(affected)) }
+  total
 }
 
 // Q(A, n + 1) = ((A - n) a + (U - n) u) Q(A, n) + n (A + U - n + 1) a u Q(A, n - 1)
@@ -73,12 +78,16 @@ fn Draws.from_scratch(self, affected: Cars) -> Tally {
   current
 }
 
+// Replaces the term for A + 1 by terms for A and A - 1, leaving their sum as it was.
 // U u Q(A + 1, n) = ((n - A) a + (U - n) u) Q(A, n) + A a Q(A - 1, n)
-fn Draws.with_one_more_affected(self, affected: Cars, previous: Tally, current: Tally) -> Tally {
+fn Draws.fold_next_term(self, edit terms: Map<Int, Tally>, affected: Cars) {
   unaffected = @pool_size - affected
-  var multiple = @mixture(@cars - affected, unaffected - @cars).mul(current)
-  multiple.add_product(@affected_car.scaled(affected), previous)
-  multiple.divided_by(@unaffected_car.scaled(unaffected))
+  top = terms.swap_remove(affected + 1) else panic("terms are folded from the highest down")
+  quotient = top.divided_by(@unaffected_car.scaled(unaffected))
+  terms.get_or_insert(affected, Tally.zero(@halt_at))
+    .add_product(quotient, @mixture(@cars - affected, unaffected - @cars))
+  terms.get_or_insert(affected - 1, Tally.zero(@halt_at))
+    .add_product(quotient, @affected_car.scaled(affected))
 }
 
 fn Draws.mixture(self, affected: Int, unaffected: Int) -> Tally {

@@ -4,8 +4,8 @@
 // two tallies gives that of their reports together. Counts from `halt_at` up are dropped, since
 // more reports can't undo a halt. Weights are whole numbers, and their owner keeps the denominator.
 
-import big { Integer }
-import ./fraction { divide_exactly }
+import big { Integer, Nat }
+import ./fraction { divide_exactly, nat }
 import ./plan { Positive }
 import ./reporting { Odds }
 
@@ -14,9 +14,11 @@ pub type Tally { halt_at: Positive, weights: List<Integer> }
 
 pub fn Tally.zero(halt_at: Positive) -> Tally { Tally { halt_at, weights: [] } }
 
-pub fn Tally.no_reports(halt_at: Positive) -> Tally {
-  Tally { halt_at, weights: [Integer.from_int(1)] }
+pub fn Tally.constant(halt_at: Positive, weight: Nat) -> Tally {
+  Tally { halt_at, weights: [weight.to_integer()] }
 }
+
+pub fn Tally.no_reports(halt_at: Positive) -> Tally { Tally.constant(halt_at, nat(1)) }
 
 pub fn Tally.one_car(halt_at: Positive, odds: Odds) -> Tally {
   var weights: List<Integer> = [odds.silent.to_integer()]
@@ -54,11 +56,12 @@ pub fn Tally.mul(self, other: Tally) -> Tally {
   product
 }
 
-// Undoes a multiplication by `factor`, whose weight for no reports mustn't be zero.
+// Returns the tally that gives this one when it's multiplied by `factor`. Its weights have to come
+// out whole, and the factor's weight for no reports mustn't be zero.
 pub fn Tally.divided_by(self, factor: Tally) -> Tally {
   var quotient = List<Integer>()
-  for reports, weight in @weights {
-    var rest = weight
+  for reports in 0..@halt_at {
+    var rest = if reports < @weights.size { @weights[reports] } else { Integer.from_int(0) }
     for own in 1..min(factor.weights.size, reports + 1) {
       rest = rest.sub(factor.weights[own].mul(quotient[reports - own]))
     }
@@ -73,7 +76,7 @@ pub fn Tally.divided_by(self, factor: Tally) -> Tally {
 }
 
 // Returns the weight of there being too few reports to halt.
-pub fn Tally.total(self) -> big.Nat {
+pub fn Tally.total(self) -> Nat {
   var total = Integer.from_int(0)
   for weight in @weights { total = total.add(weight) }
   if total.negative { panic("a chance isn't negative") }

@@ -1,5 +1,3 @@
-import ./fraction { nat }
-
 fn car(halt_at: Positive, heard: Int, silent: Int) -> Tally {
   Tally.one_car(halt_at, Odds { heard: nat(heard), silent: nat(silent) })
 }
