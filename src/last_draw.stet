@@ -68,10 +68,10 @@ fn Draws.sum_from_scratch(self, terms: Map<Int, Tally>) -> Tally {
 fn Draws.from_scratch(self, affected: Cars) -> Tally {
   unaffected = @pool_size - affected
   one_of_each = @affected_car.mul(@unaffected_car)
-  var previous = Tally.zero(@halt_at), current = Tally.no_reports(@halt_at)
-  for drawn in 0..@cars {
+  var previous = Tally.no_reports(@halt_at), current = @mixture(affected, unaffected)
+  for drawn in 1..@cars {
     var next = @mixture(affected - drawn, unaffected - drawn).mul(current)
-    next.add_product(one_of_each.scaled(drawn).scaled(@pool_size - (drawn - 1)), previous)
+    next.add_product(one_of_each.scaled(drawn).scaled(@pool_size - drawn + 1), previous)
     previous = replace(edit current, next)
   }
 

@@ -143,3 +143,12 @@ test "a plan that can never halt is quick, and reaches every affected car" {
   expect summary(plan, "a", after_days(2, Fraction.of(1, 2), Fraction.of(1, 9)))
     == "0 0 0 | 1 | 400"
 }
+
+test "the largest fleet and the latest day don't overflow" {
+  most = Int.max_value()
+  var plan = Plan("huge", 1, fleet_of([most - 1, 1]))
+  plan.add_wave(0, builds_of("ab"), :exactly(1))
+  plan.add_wave(most, builds_of("ab"), :rest)
+  expect summary(plan, "b", after_days(most - 1, Fraction.of(1), Fraction.of(0)))
+    == "0 1/{most} | {most - 1}/{most} | 1"
+}
