@@ -5,6 +5,7 @@ import io
 import json
 import ./assessment { assess }
 import ./report { report }
+import ./rollout { may_be_slow }
 import ./study { Study }
 
 // Works out how many cars a faulty update would reach before a staged rollout halts. STUDY is a
@@ -30,6 +31,14 @@ fn main() -> u8 {
   }
 
   study = Study.parse(source) catch e { return io.report(1, complaint(e, source)) }
+  for plan in study.plans {
+    if may_be_slow(plan) {
+      Log.line(
+        "cars-reached: plan {plan.name} has large waves, so exact figures may take very long"
+      )
+    }
+  }
+
   io.write_stdout(report(study, assess(study), options.exact)) catch e {
     return io.report(3, "cars-reached: output was lost: {e}")
   }

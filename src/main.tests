@@ -105,3 +105,17 @@ test "a mistake is reported with its place, and nothing is printed" with scenari
     expect run_command("").exit_code == 2
   })
 }
+
+test "a plan that may take very long gets a warning, and still its figures" with scenarios {
+  with_tool(() => {
+    // Its threshold is out of reach, which keeps this test quick.
+    large = small_study
+      .replace(`"new": 3`, `"new": 3000`)
+      .replace(`"open", "halt_at_reports": 1`, `"open", "halt_at_reports": 9999`)
+      .replace(`{"day": 0, "cars": 1}`, `{"day": 0, "cars": 2001}, {"day": 1, "cars": 1}`)
+    result = run_command("-", input: large)
+    expect result.stderr
+      == "cars-reached: plan open has large waves, so exact figures may take very long\n"
+    expect result.exit_code == 0 and result.stdout.contains("Mildest worst case")
+  })
+}

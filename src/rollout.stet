@@ -91,3 +91,13 @@ fn combine(groups: [Group], wave: Wave, halt_at: Positive) -> Prospect {
     affected_reached: affected_candidates.mul(Fraction.of(wave.cars, candidates)),
   }
 }
+
+// Says whether following this plan may take minutes or more. The last wave costs nothing, and the
+// one before it costs far less than the rest. The sizes come from timing the built program.
+pub fn may_be_slow(plan: Plan) -> Bool {
+  cars_before_last(plan, 1) > 20_000 or cars_before_last(plan, 2) > 2_000
+}
+
+fn cars_before_last(plan: Plan, waves: Size) -> Int {
+  plan.waves[..max(plan.waves.size - waves, 0)].sum(wave => wave.cars)
+}
