@@ -46,7 +46,12 @@ pub fn Assessment.worst_fault(self) -> Size {
   worst
 }
 
-pub fn Assessment.worst_case(self) -> Fraction { @by_fault[@worst_fault()].affected_reached }
+pub fn Assessment.worst_case(self) -> Fraction {
+  claim @by_fault.any(outcome => outcome.affected_reached == result)
+  claim every outcome in @by_fault { outcome.affected_reached.is_at_most(result) }
+
+  @by_fault[@worst_fault()].affected_reached
+}
 
 // Returns the index of the plan with the mildest worst case. A tie goes to the plan that's least
 // likely to halt needlessly, and then to the first.

@@ -32,7 +32,15 @@ pub fn Endings.halt_before(self, wave: Size) -> Fraction {
 pub fn Endings.finish(self) -> Fraction { Fraction { numerator: @finishes, denominator: @whole } }
 
 pub fn Endings.any_halt(self) -> Fraction {
+  claim result.denominator == @whole
+  claim result.numerator.value() + @finishes.value() == @whole.value()
+
   var weight = nat(0)
-  for halt in @halts { weight = weight.add(halt) }
+  for at, halt in @halts {
+    invariant weight.value() == @halts[..at].sum(each => each.value())
+
+    weight = weight.add(halt)
+  }
+
   Fraction { numerator: weight, denominator: @whole }
 }

@@ -91,8 +91,15 @@ pub fn Plan.new(name: Str, halt_at_reports: Positive, fleet: Fleet) -> Plan {
   Plan { name, halt_at_reports, fleet }
 }
 
-pub fn Plan.add_wave(edit self, day: Days, take builds: BuildNames, size: WaveSize) {
+pub fn Plan.add_wave(edit self, day: Days, builds: BuildNames, size: WaveSize) {
+  spec waiting = (old @fleet).count_in(builds) - taken_from(builds, old @waves)
+  spec wanted = if size is :exactly(cars) { cars } else { waiting }
+  spec is_in_order = ((old @waves).last()?.day else 0) <= day
+
+  // A wave is refused for these reasons alone.
+  claim succeeds == (is_in_order and splits_none(builds, old @waves) and 1 <= wanted <= waiting)
   claim if succeeds { @waves.size == old @waves.size + 1 } else { identical(self, old self) }
+  claim if succeeds { @waves[@waves.size - 1].cars == wanted }
 
   if @waves.last() is some(previous) and day < previous.day {
     fail Refusal.starts_too_early(previous.day)
@@ -104,7 +111,7 @@ pub fn Plan.add_wave(edit self, day: Days, take builds: BuildNames, size: WaveSi
 
   left = @cars_left_in(builds)
   cars = match size {
-    :exactly(wanted) => wanted
+    :exactly(count) => count
     :rest => left
   }
 
