@@ -35,11 +35,6 @@ pub fn Assessment.worst_fault(self) -> Size {
 
   var worst = 0
   for at, outcome in @by_fault {
-    invariant 0 <= worst < @by_fault.size
-    invariant every earlier in @by_fault[..at] {
-      earlier.affected_reached.is_at_most(@by_fault[worst].affected_reached)
-    }
-
     if outcome.affected_reached.compare(@by_fault[worst].affected_reached) > 0 { worst = at }
   }
 

@@ -15,6 +15,7 @@ pub fn Endings.new(starts: [Fraction]) -> Endings {
   whole = common_denominator(starts)
   var halts = List<Nat>(), running = whole
   for start in starts {
+    // Each halt takes exactly what the rollout loses, so nothing goes missing.
     invariant halts.sum(weight => weight.value()) + running.value() == whole.value()
 
     still_running = start.numerator_over(whole)
