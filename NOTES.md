@@ -17,3 +17,17 @@
 4. Every figure is exact until it's printed, and rounding never shows a risk as none or as certain.
 5. Every build that the early waves can't reach is named.
 6. No candidate plan has a milder worst case than the one that's recommended.
+
+## Other rules that a user would notice
+- Cars that a fault doesn't affect still send false reports, and those count toward a halt.
+- True and false reports have the same delays.
+- Waves have to be in order of their days, and may share a day. They don't have to grow.
+- A wave that asks for more cars than are waiting is refused, and so is a "rest" with none waiting.
+- A plan may leave cars out. It's still compared, and the report says how many it never updates.
+- A build with no cars is allowed, and is named as one that no wave can reach.
+- If worst cases tie, the plan that's least likely to halt needlessly wins, and then the first
+  listed. The tie is named.
+- Chances are rounded to 0.001% and cars to 0.01, so the rounded chances may not add up to 100%.
+  Plans are compared on the exact figures.
+- A chance in JSON is read from its digits, so 0.1 is exactly a tenth. Exponents (1e-3) are refused.
+- Unknown fields, repeated names, and names that are blank or have control characters are refused.
