@@ -33,6 +33,10 @@ pub fn Assessment.worst_fault(self) -> Size {
     outcome.affected_reached.is_at_most(@by_fault[result].affected_reached)
   }
 
+  claim every earlier in @by_fault[..result] {
+    not @by_fault[result].affected_reached.is_at_most(earlier.affected_reached)
+  }
+
   var worst = 0
   for at, outcome in @by_fault {
     if outcome.affected_reached.compare(@by_fault[worst].affected_reached) > 0 { worst = at }
@@ -64,20 +68,69 @@ pub fn mildest(assessments: [Assessment]) -> Size {
     }
   }
 
-  var best = 0
-  for at, candidate in assessments {
-    invariant 0 <= best < assessments.size
-    invariant every earlier in assessments[..at] {
-      assessments[best].worst_case().is_at_most(earlier.worst_case())
-    }
+  // Of the plans that tie with it, none is less likely to halt needlessly, and those that are
+  // listed before it are likelier to.
+  claim every other in assessments {
+    assessments[result].standing().is_as_good_as(other.standing())
+  }
 
-    if candidate.beats(assessments[best]) { best = at }
+  claim every earlier in assessments[..result] {
+    not earlier.standing().is_as_good_as(assessments[result].standing())
+  }
+
+  first_best(assessments.map(assessment => assessment.standing()))
+}
+
+// The figures that a plan is judged by.
+data Standing { worst_case: Fraction, needless_halt: Fraction }
+
+fn Assessment.standing(self) -> Standing {
+  claim result.worst_case == @worst_case() and result.needless_halt == @needless_halt()
+
+  Standing { worst_case: @worst_case(), needless_halt: @needless_halt() }
+}
+
+spec fn Standing.is_as_good_as(self, other: Standing) -> Bool {
+  opaque
+
+  claim if result { @worst_case.is_at_most(other.worst_case) }
+
+  if other.worst_case.is_at_most(@worst_case) and @worst_case.is_at_most(other.worst_case) {
+    @needless_halt.is_at_most(other.needless_halt)
+  } else {
+    @worst_case.is_at_most(other.worst_case)
+  }
+}
+
+proof fn standings_are_ordered(first: Standing, second: Standing, third: Standing) {
+  about first.is_as_good_as(second), second.is_as_good_as(third)
+  claim if first.is_as_good_as(second) and second.is_as_good_as(third) {
+    first.is_as_good_as(third)
+  }
+}
+
+fn Standing.beats(self, other: Standing) -> Bool {
+  claim result == not other.is_as_good_as(self)
+  claim if result { @is_as_good_as(other) }
+
+  order = @worst_case.compare(other.worst_case)
+  order < 0 or (order == 0 and @needless_halt.compare(other.needless_halt) < 0)
+}
+
+fn first_best(standings: [Standing]) -> Size {
+  require standings.size > 0
+  claim result < standings.size
+  claim every other in standings { standings[result].is_as_good_as(other) }
+  claim every earlier in standings[..result] { not earlier.is_as_good_as(standings[result]) }
+
+  var best = 0
+  for at, candidate in standings {
+    invariant 0 <= best < standings.size and best <= at
+    invariant every earlier in standings[..at] { standings[best].is_as_good_as(earlier) }
+    invariant every earlier in standings[..best] { not earlier.is_as_good_as(standings[best]) }
+
+    if candidate.beats(standings[best]) { best = at }
   }
 
   best
-}
-
-fn Assessment.beats(self, other: Assessment) -> Bool {
-  order = @worst_case().compare(other.worst_case())
-  order < 0 or (order == 0 and @needless_halt().compare(other.needless_halt()) < 0)
 }

@@ -28,3 +28,7 @@ test "the mildest worst case wins, whatever the average or the needless halts" {
 test "a tie goes to fewer needless halts, and then to the first plan" {
   expect mildest([made_up([5], 9), made_up([5], 2), made_up([5], 2), made_up([6], 0)]) == 1
 }
+
+test "of the faults that tie for worst, the first is named" {
+  expect made_up([3, 7, 7, 1], 0).worst_fault() == 1
+}

@@ -22,7 +22,27 @@ pub fn late_builds(plan: Plan) -> List<LateBuild> {
     is_reached_early(plan.waves, build) or result.any(late => late.build == build)
   }
 
-  claim every late in result { not is_reached_early(plan.waves, late.build) }
+  claim every late in result {
+    plan.fleet.builds.has(late.build) and not is_reached_early(plan.waves, late.build)
+  }
+
+  // The wave that's named can reach the build, and no wave before it can.
+  claim every late in result {
+    if late.first_wave is some(at) {
+      at < plan.waves.size and can_reach(plan.waves[at], late.build)
+    }
+  }
+
+  claim every late in result {
+    every at in 0..(late.first_wave else plan.waves.size) {
+      not can_reach(plan.waves[at], late.build)
+    }
+  }
+
+  // So none of the build's cars is tried until after the first day.
+  claim every late in result {
+    if late.first_wave is some(at) { plan.waves[at].day > plan.waves[0].day }
+  }
 
   plan.fleet.builds
     .filter(
