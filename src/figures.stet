@@ -3,8 +3,14 @@
 
 import big { Nat }
 import ./fraction { Fraction, nat }
+import ./reporting { Chance }
 
-pub fn percent(chance: Fraction) -> Text {
+pub fn percent(chance: Chance) -> Text {
+  // Rounding never shows a risk as none or as certain.
+  claim reads_as_none(result) == (chance.numerator.value() == 0)
+  claim reads_as_certain(result) == (chance.numerator.value() == chance.denominator.value())
+
+  proof chance.numerator.equals_by_value(chance.denominator)
   if chance.is_zero() { return "0%" }
   if chance.is_one() { return "100%" }
   thousandths = rounded(chance, 100_000)
@@ -14,10 +20,20 @@ pub fn percent(chance: Fraction) -> Text {
 }
 
 pub fn average_cars(cars: Fraction) -> Text {
+  claim reads_as_none(result) == (cars.numerator.value() == 0)
+
   if cars.is_zero() { return "0" }
   hundredths = rounded(cars, 100)
   if hundredths.is_zero() { "<0.01" } else { with_point(hundredths, 2) }
 }
+
+// It has no digit but 0, as in "0%" or "0.00".
+spec fn reads_as_none(text: [u8]) -> Bool {
+  not any letter in text { '1' <= letter <= '9' }
+}
+
+// It starts as "100%" or "100.000%" does.
+spec fn reads_as_certain(text: [u8]) -> Bool { text.starts_with("100") }
 
 // Returns the whole number that's nearest to `value` times `scale`. A half rounds up.
 fn rounded(value: Fraction, scale: Size) -> Nat {
@@ -29,7 +45,15 @@ fn rounded(value: Fraction, scale: Size) -> Nat {
 }
 
 fn with_point(units: Nat, places: Size) -> Text {
-  digits = units.decimal().pad_start(places + 1, '0')
+  claim if units.value() > 0 { not reads_as_none(result) }
+
+  // Less than 100 has at most two digits before its point.
+  claim if places == 3 and units.value() < 100_000 {
+    result.size >= 3 and (result[1] == '.' or result[2] == '.')
+  }
+
+  digits = units.decimal()
+  if digits.size <= places { return "0.{digits.pad_start(places, '0')}" }
   point = digits.size - places
-  "{digits[..point]}.{digits[point..]}".with_commas()
+  "{digits[..point].with_commas()}.{digits[point..]}"
 }

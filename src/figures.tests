@@ -18,3 +18,19 @@ test "cars are rounded to a hundredth" {
   expect average_cars(Fraction.of(10_000_000, 3)) == "3,333,333.33"
   expect average_cars(Fraction.of(Int.max_value())) == "9,223,372,036,854,775,807.00"
 }
+
+type Divisor = u16 where it > 0
+
+test "the digits that are printed are those of the rounded figure" (above: u32, below: Divisor) {
+  hundredths = Int(above).mul_div(100, below, :half_up) else panic("it fits")
+  if hundredths > 0 {
+    expect average_cars(Fraction.of(above, below))
+      == "{(hundredths / 100).with_commas()}.{(hundredths % 100).zero_pad(2)}"
+  }
+
+  thousandths = Int(below).mul_div(100_000, Int(below) + above, :half_up) else panic("it fits")
+  if 0 < thousandths < 100_000 {
+    expect percent(Fraction.of(below, Int(below) + above))
+      == "{thousandths / 1000}.{(thousandths % 1000).zero_pad(3)}%"
+  }
+}
