@@ -16,6 +16,7 @@ pub fn nat(number: Int) -> Nat {
 
 pub fn Fraction.of(numerator: Int, denominator: Int = 1) -> Fraction {
   require numerator >= 0, denominator > 0
+  claim result.numerator.value() == numerator and result.denominator.value() == denominator
 
   Fraction { numerator: nat(numerator), denominator: nat(denominator) }
 }
@@ -46,6 +47,11 @@ pub fn Fraction.is_zero(self) -> Bool { @numerator.is_zero() }
 
 pub fn Fraction.is_one(self) -> Bool { @numerator == @denominator }
 
+// The value is exactly `above` divided by `below`.
+pub spec fn Fraction.is_ratio(self, above: Int, below: Int) -> Bool {
+  below > 0 and @numerator.value() * below == above * @denominator.value()
+}
+
 pub spec fn Fraction.is_at_most(self, other: Fraction) -> Bool {
   @numerator.value() * other.denominator.value() <= other.numerator.value() * @denominator.value()
 }
@@ -64,6 +70,11 @@ pub fn Fraction.compare(self, other: Fraction) -> Int {
 }
 
 pub fn Fraction.add(self, other: Fraction) -> Fraction {
+  claim result.is_ratio(
+    @numerator.value() * other.denominator.value() + other.numerator.value() * @denominator.value(),
+    @denominator.value() * other.denominator.value(),
+  )
+
   common = common_denominator([copy self, other])
   Fraction {
     numerator: @numerator_over(common).add(other.numerator_over(common)),
@@ -72,6 +83,9 @@ pub fn Fraction.add(self, other: Fraction) -> Fraction {
 }
 
 pub fn Fraction.mul(self, other: Fraction) -> Fraction {
+  claim result.numerator.value() == @numerator.value() * other.numerator.value()
+  claim result.denominator.value() == @denominator.value() * other.denominator.value()
+
   Fraction {
     numerator: @numerator.mul(other.numerator),
     denominator: @denominator.mul(other.denominator),
@@ -80,6 +94,8 @@ pub fn Fraction.mul(self, other: Fraction) -> Fraction {
 
 // Returns the same value in lowest terms.
 pub fn Fraction.reduced(self) -> Fraction {
+  claim result.is_ratio(@numerator.value(), @denominator.value())
+
   common = @numerator.gcd(@denominator)
   Fraction {
     numerator: divide_exactly(@numerator, common),
@@ -105,6 +121,8 @@ pub fn Fraction.exact_text(self) -> Text {
 
 // Returns the smallest denominator that all of `fractions` can be written over as they stand.
 pub fn common_denominator(fractions: [Fraction]) -> Nat {
+  claim result.value() > 0
+
   var common = nat(1)
   for fraction in fractions {
     common = common.mul(divide_exactly(fraction.denominator, common.gcd(fraction.denominator)))
@@ -115,5 +133,7 @@ pub fn common_denominator(fractions: [Fraction]) -> Nat {
 
 // Returns the numerator that this value has over `common`, which is a multiple of its denominator.
 pub fn Fraction.numerator_over(self, common: Nat) -> Nat {
+  claim result.value() * @denominator.value() == @numerator.value() * common.value()
+
   @numerator.mul(divide_exactly(common, @denominator))
 }

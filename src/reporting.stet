@@ -16,9 +16,17 @@ type Delay { days: Days, weight: Nat }
 // Each delay's share is its weight divided by `whole`.
 pub type Delays { delays: List<Delay>, pub readonly whole: Nat }
   claim @delays.sum(delay => delay.weight.value()) == @whole.value()
+  claim @whole.value() > 0
 
 // Fails unless the shares total exactly one.
 pub fn Delays.new(shares: [DelayShare]) -> Delays {
+  claim if succeeds {
+    result.delays.size == shares.size and every at, row in shares {
+      result.delays[at].days == row.days
+        and row.share.is_ratio(result.delays[at].weight.value(), result.whole.value())
+    }
+  }
+
   whole = common_denominator(shares.map(row => row.share))
   delays = shares.map(row => Delay { days: row.days, weight: row.share.numerator_over(whole) })
   var total = nat(0)
@@ -38,7 +46,7 @@ pub fn Delays.new(shares: [DelayShare]) -> Delays {
 // Returns the weight of the reports that can stop a wave on `start_day`, from cars that were
 // updated on `update_day`. A report that arrives on the start day itself is too late.
 pub fn Delays.weight_in_time(self, update_day: Days, start_day: Days) -> Nat {
-  claim result.value() == @delays.sum(delay => weight_if_in_time(delay, update_day, start_day))
+  claim result.value() == @arrived_before(update_day, start_day)
 
   // No report is counted twice, and none is known before its car is updated.
   claim result.value() <= @whole.value()
@@ -55,6 +63,10 @@ pub fn Delays.weight_in_time(self, update_day: Days, start_day: Days) -> Nat {
   weight
 }
 
+pub spec fn Delays.arrived_before(self, update_day: Int, start_day: Int) -> Int {
+  @delays.sum(delay => weight_if_in_time(delay, update_day, start_day))
+}
+
 spec fn weight_if_in_time(delay: Delay, update_day: Int, start_day: Int) -> Int {
   if start_day > update_day + delay.days { delay.weight.value() } else { 0 }
 }
@@ -64,18 +76,40 @@ pub data Reporting { fault_chance: Chance, false_chance: Chance, delays: Delays 
 // The weights of a car's report having arrived, and of its not having arrived or never being sent.
 pub data Odds { heard: Nat, silent: Nat }
 
-// The odds for a car that has the fault, and for one that doesn't.
-pub data WaveOdds { affected: Odds, unaffected: Odds }
+pub spec fn Odds.total(self) -> Int { @heard.value() + @silent.value() }
 
-// Returns what the two weights add up to, which is the same for both kinds of car.
-pub fn WaveOdds.whole(self) -> Nat { @affected.heard.add(@affected.silent) }
+// The car is heard from with `chance` times the share `arrived / whole`.
+spec fn Odds.is_chance_times(self, chance: Fraction, arrived: Int, whole: Int) -> Bool {
+  @heard.value() * chance.denominator.value() * whole
+    == chance.numerator.value() * arrived * @total()
+}
+
+// The odds for a car that has the fault, and for one that doesn't. Both have the same total.
+pub data WaveOdds { affected: Odds, unaffected: Odds }
+  where affected.heard.add(affected.silent) == unaffected.heard.add(unaffected.silent)
+
+pub fn WaveOdds.whole(self) -> Nat {
+  claim result.value() == @affected.total() == @unaffected.total()
+
+  @affected.heard.add(@affected.silent)
+}
 
 fn Reporting.whole(self) -> Nat { @chance_denominator().mul(@delays.whole) }
 
 fn Reporting.chance_denominator(self) -> Nat { common_denominator([@fault_chance, @false_chance]) }
 
+// Each kind of car is heard from with its chance of reporting, times the share of reports that
+// arrive before `start_day`.
+pub spec fn Reporting.gives(self, odds: WaveOdds, update_day: Int, start_day: Int) -> Bool {
+  arrived = @delays.arrived_before(update_day, start_day)
+  odds.affected.total() > 0
+    and odds.affected.is_chance_times(@fault_chance, arrived, @delays.whole.value())
+    and odds.unaffected.is_chance_times(@false_chance, arrived, @delays.whole.value())
+}
+
 // Returns the odds that a car updated on `update_day` is heard from before `start_day`.
 pub fn Reporting.odds(self, update_day: Days, start_day: Days) -> WaveOdds {
+  claim @gives(result, update_day, start_day)
   claim if start_day <= update_day {
     result.affected.heard.value() == 0 and result.unaffected.heard.value() == 0
   }
