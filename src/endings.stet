@@ -8,17 +8,65 @@ pub type Endings { whole: Nat, halts: List<Nat>, finishes: Nat } where not whole
   // The chances of halting at each wave and of finishing total exactly one.
   claim @halts.sum(weight => weight.value()) + @finishes.value() == @whole.value()
 
-// Takes the chance that each wave starts.
+// The first wave is halted whenever it doesn't start, and each other whenever the one before it
+// starts and it doesn't. The rollout finishes whenever its last wave starts.
+pub spec fn Endings.follow_from(self, starts: [Fraction]) -> Bool {
+  @halts.size == starts.size
+    and chance_after(starts, starts.size).is_ratio(@finishes.value(), @whole.value())
+    and every at, halt in @halts {
+      is_drop(chance_after(starts, at), starts[at], halt.value(), @whole.value())
+    }
+}
+
+// The chance that the first `waves` waves all start.
+spec fn chance_after(starts: [Fraction], waves: Int) -> Fraction {
+  if 0 < waves <= starts.size { starts[waves - 1] } else { certain }
+}
+
+const certain = Fraction.of(1)
+
+// `before` minus `after` is exactly `weight / whole`.
+spec fn is_drop(before: Fraction, after: Fraction, weight: Int, whole: Int) -> Bool {
+  opaque
+
+  weight * before.denominator.value() * after.denominator.value()
+    == whole * (
+      before.numerator.value() * after.denominator.value()
+        - after.numerator.value() * before.denominator.value()
+    )
+}
+
+proof fn weights_subtract(before: Fraction, after: Fraction, from: Int, to: Int, whole: Int) {
+  require before.is_ratio(from, whole), after.is_ratio(to, whole)
+  claim is_drop(before, after, from - to, whole)
+  claim if to <= from { after.is_at_most(before) }
+}
+
+// Takes the chance that each wave starts, and panics if that ever rises.
 pub fn Endings.new(starts: [Fraction]) -> Endings {
-  claim result.halts.size == starts.size
+  claim result.follow_from(starts)
+
+  // No wave is likelier to start than the one before it, and none is more than certain.
+  claim every at, start in starts { start.is_at_most(chance_after(starts, at)) }
 
   whole = common_denominator(starts)
   var halts = List<Nat>(), running = whole
-  for start in starts {
+  for at, start in starts {
     // Each halt takes exactly what the rollout loses, so nothing goes missing.
     invariant halts.sum(weight => weight.value()) + running.value() == whole.value()
+    invariant halts.size == at and chance_after(starts, at).is_ratio(running.value(), whole.value())
+    invariant every earlier, halt in halts {
+      is_drop(chance_after(starts, earlier), starts[earlier], halt.value(), whole.value())
+    }
 
     still_running = start.numerator_over(whole)
+    proof weights_subtract(
+      chance_after(starts, at),
+      start,
+      running.value(),
+      still_running.value(),
+      whole.value(),
+    )
     halts.push(running.checked_sub(still_running) else panic("a halted rollout never resumes"))
     running = still_running
   }
@@ -27,10 +75,16 @@ pub fn Endings.new(starts: [Fraction]) -> Endings {
 }
 
 pub fn Endings.halt_before(self, wave: Size) -> Fraction {
+  claim result.is_ratio(@halts[wave].value(), @whole.value())
+
   Fraction { numerator: @halts[wave], denominator: @whole }
 }
 
-pub fn Endings.finish(self) -> Fraction { Fraction { numerator: @finishes, denominator: @whole } }
+pub fn Endings.finish(self) -> Fraction {
+  claim result.is_ratio(@finishes.value(), @whole.value())
+
+  Fraction { numerator: @finishes, denominator: @whole }
+}
 
 pub fn Endings.any_halt(self) -> Fraction {
   claim result.denominator == @whole
