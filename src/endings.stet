@@ -4,17 +4,23 @@ import big { Nat }
 import ./fraction { Fraction, common_denominator, nat }
 
 // A weight divided by `whole` is a chance. `halts[i]` is for wave i being the first not to start.
-pub type Endings { whole: Nat, halts: List<Nat>, finishes: Nat } where not whole.is_zero()
+pub type Endings {
+  whole: Nat,
+  halts: List<Nat>,
+  finishes: Nat,
+  pub readonly starts: ProofOnly<List<Fraction>>,
+} where not whole.is_zero()
+  claim follow_from(@starts, @halts, @finishes, @whole)
   // The chances of halting at each wave and of finishing total exactly one.
   claim @halts.sum(weight => weight.value()) + @finishes.value() == @whole.value()
 
 // The first wave is halted whenever it doesn't start, and each other whenever the one before it
 // starts and it doesn't. The rollout finishes whenever its last wave starts.
-pub spec fn Endings.follow_from(self, starts: [Fraction]) -> Bool {
-  @halts.size == starts.size
-    and chance_after(starts, starts.size).is_ratio(@finishes.value(), @whole.value())
-    and every at, halt in @halts {
-      is_drop(chance_after(starts, at), starts[at], halt.value(), @whole.value())
+spec fn follow_from(starts: [Fraction], halts: [Nat], finishes: Nat, whole: Nat) -> Bool {
+  halts.size == starts.size
+    and chance_after(starts, starts.size).is_ratio(finishes.value(), whole.value())
+    and every at, halt in halts {
+      is_drop(chance_after(starts, at), starts[at], halt.value(), whole.value())
     }
 }
 
@@ -44,7 +50,7 @@ proof fn weights_subtract(before: Fraction, after: Fraction, from: Int, to: Int,
 
 // Takes the chance that each wave starts, and panics if that ever rises.
 pub fn Endings.new(starts: [Fraction]) -> Endings {
-  claim result.follow_from(starts)
+  claim result.starts == starts
 
   // No wave is likelier to start than the one before it, and none is more than certain.
   claim every at, start in starts { start.is_at_most(chance_after(starts, at)) }
@@ -71,7 +77,7 @@ pub fn Endings.new(starts: [Fraction]) -> Endings {
     running = still_running
   }
 
-  Endings { whole, halts, finishes: running }
+  Endings { whole, halts, finishes: running, starts: proof_only(starts) }
 }
 
 pub fn Endings.halt_before(self, wave: Size) -> Fraction {

@@ -9,15 +9,30 @@ import ./fleet { BuildNames }
 import ./fraction { Fraction, nat }
 import ./plan { Plan, Positive, Wave }
 import ./pool { Pool }
-import ./reporting { Reporting }
+import ./reporting { Reporting, WaveOdds }
 import ./tally { Tally }
 
 // `affected_reached` is the expected number of affected cars that get the update.
 pub data Outcome { endings: Endings, affected_reached: Fraction }
 
 pub fn follow(plan: Plan, affected: BuildNames, reporting: Reporting) -> Outcome {
+  // The endings come from each wave's own chance of starting.
+  claim result.endings.starts.size == plan.waves.size
+  claim every at in 0..plan.waves.size {
+    if prospect_of(plan, at, affected, reporting) returns prospect {
+      result.endings.starts[at] == prospect.starts
+    }
+  }
+
   var starts = List<Fraction>(), affected_reached = Fraction.of(0)
   for at in 0..plan.waves.size {
+    invariant starts.size == at
+    invariant every earlier in 0..at {
+      if prospect_of(plan, earlier, affected, reporting) returns prospect {
+        starts[earlier] == prospect.starts
+      }
+    }
+
     prospect = prospect_of(plan, at, affected, reporting)
     starts.push(prospect.starts)
     affected_reached = affected_reached.add(prospect.affected_reached)
@@ -52,13 +67,22 @@ fn take_group(edit groups: List<Group>, builds: BuildNames) -> Group {
 type Prospect { starts: Fraction, affected_reached: Fraction }
 
 fn prospect_of(plan: Plan, at: Size, affected: BuildNames, reporting: Reporting) -> Prospect {
+  // Each earlier wave is drawn once, in order, and no other is.
+  claim Pool.draw.calls.size == at
+  claim before Pool.draw(_, cars, odds) {
+    Pool.draw.calls.size < at
+      and is_drawn_for(plan, at, plan.waves[Pool.draw.calls.size], cars, odds, reporting)
+  }
+
   wave = plan.waves[at]
 
   // If there are too few cars to make enough reports, it's quicker to hear from none of them.
   can_halt = plan.waves[..at].sum(earlier => earlier.cars) >= plan.halt_at_reports
   halt_at = if can_halt { plan.halt_at_reports } else { 1 }
   var groups = fresh_groups(plan, affected, halt_at)
-  for earlier in plan.waves[..at] {
+  for drawn, earlier in plan.waves[..at] {
+    invariant Pool.draw.calls.size == drawn
+
     heard_before = if can_halt { wave.day } else { earlier.day }
     var group = take_group(edit groups, earlier.builds)
     group.pool.draw(earlier.cars, reporting.odds(earlier.day, heard_before))
@@ -66,6 +90,24 @@ fn prospect_of(plan: Plan, at: Size, affected: BuildNames, reporting: Reporting)
   }
 
   combine(groups, wave, halt_at)
+}
+
+// A report counts toward the wave at `at` exactly if it arrives before that wave's day. None counts
+// if all of them together couldn't halt it.
+spec fn is_drawn_for(
+  plan: Plan,
+  at: Int,
+  earlier: Wave,
+  cars: Int,
+  odds: WaveOdds,
+  reporting: Reporting,
+) -> Bool {
+  if at >= plan.waves.size or at < 0 or cars != earlier.cars { return false }
+  if plan.waves[..at].sum(wave => wave.cars) < plan.halt_at_reports {
+    return odds.affected.heard.value() == 0 and odds.unaffected.heard.value() == 0
+  }
+
+  reporting.gives(odds, earlier.day, plan.waves[at].day)
 }
 
 fn combine(groups: [Group], wave: Wave, halt_at: Positive) -> Prospect {

@@ -1,5 +1,6 @@
 import ./fleet { Cars }
 import ./model { Model, ModelBuild, ModelWave }
+import ./plan { WaveSize }
 import ./reporting { DelayShare, Delays }
 import ./samples { builds_of, fleet_of }
 
@@ -151,4 +152,77 @@ test "the largest fleet and the latest day don't overflow" {
   plan.add_wave(most, builds_of("ab"), :rest)
   expect summary(plan, "b", after_days(most - 1, Fraction.of(1), Fraction.of(0)))
     == "0 1/{most} | {most - 1}/{most} | 1"
+}
+
+// The tests below need no model, so they can try larger waves. They're about harm that must never
+// happen, however the figures are worked out.
+
+type UpTo7 = Int where 0 <= it <= 7
+
+data Stage { days_later: UpTo3, audience: Audience, extra_cars: UpTo7 }
+
+data Release {
+  spare_dozens: [UpTo3; 3],
+  is_affected: [Bool; 3],
+  stages: [Stage; 6],
+  fault_odds: Odds,
+  false_odds: Odds,
+  delays: [UpTo7; 2],
+  extra_reports: UpTo3,
+}
+
+// A stage that the plan refuses is left out.
+fn Release.plan(self) -> Plan {
+  counts: List<Cars> = @spare_dozens.map(dozens => 8 + 12 * dozens)
+  var plan = Plan("generated", @extra_reports + 1, fleet_of(counts)), day = 0
+  for stage in @stages {
+    day += stage.days_later
+    size: WaveSize = :exactly(stage.extra_cars + 1)
+    plan.add_wave(day, builds_of(stage.audience.letters), size) catch _ {}
+  }
+
+  plan
+}
+
+fn Release.affected(self) -> BuildNames {
+  var names = BuildNames()
+  for at, name in ["a", "b", "c"] {
+    if @is_affected[at] { names.add(name) }
+  }
+
+  names
+}
+
+fn Release.reporting(self, delays: [Int]) -> Reporting {
+  Reporting {
+    fault_chance: Fraction.of(@fault_odds.in_12, 12),
+    false_chance: Fraction.of(@false_odds.in_12, 12),
+    delays: Delays(delays.map(days => DelayShare { days, share: Fraction.of(1, delays.size) })),
+  }
+}
+
+fn Release.outcome(self) -> Outcome {
+  follow(@plan(), @affected(), @reporting([@delays[0], @delays[1]]))
+}
+
+test "a report that's too late for a wave might as well never come" (release: Release) {
+  plan = release.plan()
+  endings = release.outcome().endings
+  for at, wave in plan.waves {
+    days_passed = wave.day - plan.waves[0].day
+    delays =
+      release.delays.map(days => if days >= days_passed { Int.max_value() } else { Int(days) })
+    without_late = follow(plan, release.affected(), release.reporting(delays)).endings
+    for earlier in 0..=at {
+      expect without_late.halt_before(earlier).compare(endings.halt_before(earlier)) == 0
+    }
+  }
+}
+
+test "a wave is never halted unless the one before it was on an earlier day" (release: Release) {
+  waves = release.plan().waves
+  endings = release.outcome().endings
+  for at, wave in waves {
+    if at == 0 or wave.day == waves[at - 1].day { expect endings.halt_before(at).is_zero() }
+  }
 }
