@@ -105,7 +105,7 @@ pub fn Fraction.reduced(self) -> Fraction {
 
 // Divides by a known factor. A remainder would mean a bug, so it panics instead of rounding.
 pub fn divide_exactly(multiple: Nat, factor: Nat) -> Nat {
-  claim result.value() * factor.value() == multiple.value()
+  claim factor.value() > 0 and result.value() * factor.value() == multiple.value()
 
   division = multiple.div_rem(factor) else panic("the factor isn't zero")
   if not division.remainder.is_zero() { panic("the factor divides its multiple") }

@@ -8,13 +8,52 @@
 // tally of n cars drawn from A affected and U unaffected ones. It's n! times the coefficient of t^n
 // in (1 + at)^A (1 + ut)^U, and they follow from differentiating that by t.
 
+part proofs/last_draw
+
 import ./fleet { Cars }
 import ./fraction { nat }
 import ./plan { Positive }
-import ./reporting { WaveOdds }
-import ./tally { Tally }
+import ./reporting { Odds, WaveOdds }
+import ./tally { Tally, distributes, short_times, times_linear }
 
 pub data Draw { cars: Positive, odds: WaveOdds }
+
+// The weight of `reports` in Q, straight from its meaning: the first car that's drawn is any one of
+// the affected or unaffected cars, and the others are drawn from what it leaves.
+pub spec fn car_by_car(
+  odds: WaveOdds,
+  affected: Int,
+  unaffected: Int,
+  cars: Int,
+  reports: Int,
+) -> Int {
+  decreases cars
+  claim if reports < 0 { result == 0 }
+
+  if cars <= 0 { return Int(reports == 0) }
+  affected * odds.affected.weigh(
+    car_by_car(odds, affected - 1, unaffected, cars - 1, reports),
+    car_by_car(odds, affected - 1, unaffected, cars - 1, reports - 1),
+  )
+    + unaffected * odds.unaffected.weigh(
+      car_by_car(odds, affected, unaffected - 1, cars - 1, reports),
+      car_by_car(odds, affected, unaffected - 1, cars - 1, reports - 1),
+    )
+}
+
+// The weight of `reports` in `tally` times Q(affected, cars).
+pub spec fn Draw.term(self, tally: Tally, affected: Int, pool_size: Int, reports: Int) -> Int {
+  opaque
+
+  claim if reports < 0 { result == 0 }
+  claim if every own in 0..tally.halt_at { tally.weight(own) == 0 } { result == 0 }
+
+  tally.times(drawn => car_by_car(@odds, affected, pool_size - affected, @cars, drawn), reports)
+}
+
+pub spec fn Draw.sum_of(self, terms: Map<Int, Tally>, pool_size: Int, reports: Int) -> Int {
+  terms.entry_list().sum(entry => @term(entry.value, entry.key, pool_size, reports))
+}
 
 // Returns the sum over A of before[A] * Q(A, cars), for a pool of `pool_size` cars.
 pub fn Draw.tally_after(
@@ -23,10 +62,18 @@ pub fn Draw.tally_after(
   pool_size: Cars,
   halt_at: Positive,
 ) -> Tally {
+  require every _, tally in before { tally.halt_at == halt_at }
+  claim result.halt_at == halt_at
+
+  // The shortcuts give exactly what drawing car by car does.
+  claim every reports in 0..halt_at {
+    result.weight(reports) == @sum_of(before, pool_size, reports)
+  }
+
   draws = Draws {
     halt_at,
     pool_size,
-    cars: @cars,
+    draw: self,
     affected_car: Tally.one_car(halt_at, @odds.affected),
     unaffected_car: Tally.one_car(halt_at, @odds.unaffected),
   }
@@ -45,33 +92,80 @@ pub fn Draw.tally_after(
   scaling = Tally.constant(halt_at, scale)
 
   var terms = Map<Int, Tally>()
-  for affected, tally in before { terms[affected] = tally.mul(scaling) }
-  for affected in reverse lowest + 1..highest { draws.fold_next_term(edit terms, affected) }
+  for affected, tally in before {
+    invariant every _, term in terms { term.halt_at == halt_at }
+    invariant every reports in 0..halt_at {
+      @sum_of(terms, pool_size, reports)
+        == scale.value() * (
+          @sum_of(before, pool_size, reports)
+            - _rest.entry_list().sum(entry => @term(entry.value, entry.key, pool_size, reports))
+        )
+    }
+
+    draws.add_term(edit terms, affected, tally, scaling)
+  }
+
+  for affected in reverse lowest + 1..highest {
+    invariant every reports in 0..halt_at {
+      @sum_of(terms, pool_size, reports) == scale.value() * @sum_of(before, pool_size, reports)
+    }
+
+    draws.fold_next_term(edit terms, affected)
+  }
+
   draws.sum_from_scratch(terms).divided_by(scaling)
 }
 
 type Draws {
   halt_at: Positive,
   pool_size: Cars,
-  cars: Positive,
+  draw: Draw,
   affected_car: Tally,
   unaffected_car: Tally,
 }
+  claim @affected_car.is_one_car(@halt_at, @draw.odds.affected)
+  claim @unaffected_car.is_one_car(@halt_at, @draw.odds.unaffected)
 
 fn Draws.sum_from_scratch(self, terms: Map<Int, Tally>) -> Tally {
+  proved require every _, tally in terms { tally.halt_at == @halt_at }
+  claim result.halt_at == @halt_at
+  claim every reports in 0..@halt_at {
+    result.weight(reports) == @draw.sum_of(terms, @pool_size, reports)
+  }
+
   var total = Tally.zero(@halt_at)
-  for affected, tally in terms { total.add_product(tally, @from_scratch(affected)) }
+  for affected, tally in terms {
+    drawn = @from_scratch(affected)
+    prove every reports in 0..@halt_at {
+      tally.times(theirs => drawn.weight(theirs), reports)
+        == @draw.term(tally, affected, @pool_size, reports)
+    }
+
+    total.add_product(tally, drawn)
+  }
+
   total
 }
 
 // Q(A, n + 1) = ((A - n) a + (U - n) u) Q(A, n) + n (A + U - n + 1) a u Q(A, n - 1)
 fn Draws.from_scratch(self, affected: Cars) -> Tally {
+  claim @is_q(result, affected, @draw.cars)
+
   unaffected = @pool_size - affected
   one_of_each = @affected_car.mul(@unaffected_car)
+  proof times_linear(@affected_car, @unaffected_car)
   var previous = Tally.no_reports(@halt_at), current = @mixture(affected, unaffected)
-  for drawn in 1..@cars {
-    var next = @mixture(affected - drawn, unaffected - drawn).mul(current)
-    next.add_product(one_of_each.scaled(drawn).scaled(@pool_size - drawn + 1), previous)
+  for drawn in 1..@draw.cars {
+    invariant @is_q(previous, affected, drawn - 1) and @is_q(current, affected, drawn)
+
+    mixture = @mixture(affected - drawn, unaffected - drawn)
+    pairs = one_of_each.scaled(drawn).scaled(@pool_size - drawn + 1)
+    var next = mixture.mul(current)
+    next.add_product(pairs, previous)
+    prove @is_q(next, affected, drawn + 1) by {
+      @gives_next_q(affected, drawn, mixture, current, pairs, previous, next)
+    }
+
     previous = replace(edit current, next)
   }
 
@@ -81,16 +175,57 @@ fn Draws.from_scratch(self, affected: Cars) -> Tally {
 // Replaces the term for A + 1 by terms for A and A - 1, leaving their sum as it was.
 // U u Q(A + 1, n) = ((n - A) a + (U - n) u) Q(A, n) + A a Q(A - 1, n)
 fn Draws.fold_next_term(self, edit terms: Map<Int, Tally>, affected: Cars) {
+  proved require every _, tally in terms { tally.halt_at == @halt_at }
+  claim every _, tally in terms { tally.halt_at == @halt_at }
+  claim every reports in 0..@halt_at {
+    @draw.sum_of(terms, @pool_size, reports) == @draw.sum_of(old terms, @pool_size, reports)
+  }
+
   unaffected = @pool_size - affected
   top = terms.swap_remove(affected + 1) else panic("terms are folded from the highest down")
-  quotient = top.divided_by(@unaffected_car.scaled(unaffected))
-  terms.get_or_insert(affected, Tally.zero(@halt_at))
-    .add_product(quotient, @mixture(@cars - affected, unaffected - @cars))
-  terms.get_or_insert(affected - 1, Tally.zero(@halt_at))
-    .add_product(quotient, @affected_car.scaled(affected))
+  divisor = @mixture(0, unaffected)
+  quotient = top.divided_by(divisor)
+  same = @mixture(@draw.cars - affected, unaffected - @draw.cars)
+  lower = @mixture(affected, 0)
+  prove every reports in 0..@halt_at {
+    @draw.term(top, affected + 1, @pool_size, reports)
+      == @term_times(quotient, same, affected, reports)
+        + @term_times(quotient, lower, affected - 1, reports)
+  } by {
+    @fold_keeps_term(top, quotient, divisor, same, lower, affected, reports)
+  }
+
+  @add_term(edit terms, affected, quotient, same)
+  @add_term(edit terms, affected - 1, quotient, lower)
+}
+
+// Adds `tally` times `linear` to the term for `affected`.
+fn Draws.add_term(self, edit terms: Map<Int, Tally>, affected: Int, tally: Tally, linear: Tally) {
+  proved require every _, term in terms { term.halt_at == @halt_at }
+  proved require tally.halt_at == linear.halt_at == @halt_at, linear.has_at_most(1)
+  claim every _, term in terms { term.halt_at == @halt_at }
+  claim every reports in 0..@halt_at {
+    @draw.sum_of(terms, @pool_size, reports)
+      == @draw.sum_of(old terms, @pool_size, reports)
+        + @term_times(tally, linear, affected, reports)
+  }
+
+  edit term = terms.get_or_insert(affected, Tally.zero(@halt_at))
+  spec added = term
+  term.add_product(tally, linear)
+  proof times_linear(tally, linear)
+  prove every reports in 0..@halt_at {
+    @draw.term(term, affected, @pool_size, reports)
+      == @draw.term(added, affected, @pool_size, reports)
+        + @term_times(tally, linear, affected, reports)
+  } by {
+    @product_term(term, added, tally, linear, affected, reports)
+  }
 }
 
 fn Draws.mixture(self, affected: Int, unaffected: Int) -> Tally {
+  claim @is_mixture(result, affected, unaffected)
+
   var mixture = @affected_car.scaled(affected)
   mixture.add(@unaffected_car.scaled(unaffected))
   mixture

@@ -78,6 +78,12 @@ pub data Odds { heard: Nat, silent: Nat }
 
 pub spec fn Odds.total(self) -> Int { @heard.value() + @silent.value() }
 
+// The weight of some number of reports from this car and some others, given the others' weights for
+// as many reports and for one fewer.
+pub spec fn Odds.weigh(self, as_many: Int, one_fewer: Int) -> Int {
+  @silent.value() * as_many + @heard.value() * one_fewer
+}
+
 // The car is heard from with `chance` times the share `arrived / whole`.
 spec fn Odds.is_chance_times(self, chance: Fraction, arrived: Int, whole: Int) -> Bool {
   @heard.value() * chance.denominator.value() * whole
