@@ -52,6 +52,18 @@ pub spec fn Fraction.is_ratio(self, above: Int, below: Int) -> Bool {
   below > 0 and @numerator.value() * below == above * @denominator.value()
 }
 
+pub spec fn Fraction.is_sum(self, left: Fraction, right: Fraction) -> Bool {
+  @is_ratio(
+    left.numerator.value() * right.denominator.value()
+      + right.numerator.value() * left.denominator.value(),
+    left.denominator.value() * right.denominator.value(),
+  )
+}
+
+pub spec fn Fraction.is_within(self, most: Int) -> Bool {
+  @numerator.value() <= most * @denominator.value()
+}
+
 pub spec fn Fraction.is_at_most(self, other: Fraction) -> Bool {
   @numerator.value() * other.denominator.value() <= other.numerator.value() * @denominator.value()
 }
@@ -59,6 +71,23 @@ pub spec fn Fraction.is_at_most(self, other: Fraction) -> Bool {
 pub proof fn order_is_transitive(low: Fraction, middle: Fraction, high: Fraction) {
   about low.is_at_most(middle), middle.is_at_most(high)
   claim if low.is_at_most(middle) and middle.is_at_most(high) { low.is_at_most(high) }
+}
+
+pub proof fn bounds_add_up(
+  left: Fraction,
+  left_most: Int,
+  right: Fraction,
+  right_most: Int,
+  sum: Fraction,
+) {
+  require left.is_within(left_most), right.is_within(right_most), sum.is_sum(left, right)
+  claim sum.is_within(left_most + right_most)
+
+  spec below = left.denominator.value() * right.denominator.value()
+  spec above = left.numerator.value() * right.denominator.value()
+    + right.numerator.value() * left.denominator.value()
+  prove above <= (left_most + right_most) * below
+  prove sum.numerator.value() * below <= (left_most + right_most) * sum.denominator.value() * below
 }
 
 // Returns -1, 0 or 1 as this is less than, equal to or more than `other`.
@@ -70,10 +99,7 @@ pub fn Fraction.compare(self, other: Fraction) -> Int {
 }
 
 pub fn Fraction.add(self, other: Fraction) -> Fraction {
-  claim result.is_ratio(
-    @numerator.value() * other.denominator.value() + other.numerator.value() * @denominator.value(),
-    @denominator.value() * other.denominator.value(),
-  )
+  claim result.is_sum(self, other)
 
   common = common_denominator([copy self, other])
   Fraction {

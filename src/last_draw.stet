@@ -8,13 +8,13 @@
 // tally of n cars drawn from A affected and U unaffected ones. It's n! times the coefficient of t^n
 // in (1 + at)^A (1 + ut)^U, and they follow from differentiating that by t.
 
-part proofs/last_draw
+part proofs/last_draw, proofs/draw_bounds
 
 import ./fleet { Cars }
 import ./fraction { nat }
 import ./plan { Positive }
 import ./reporting { Odds, WaveOdds }
-import ./tally { Tally, distributes, short_times, times_linear }
+import ./tally { Tally, distributes, product_is_bounded, short_times, sum_below, times_linear }
 
 pub data Draw { cars: Positive, odds: WaveOdds }
 

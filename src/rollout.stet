@@ -6,7 +6,7 @@
 
 import ./endings { Endings }
 import ./fleet { BuildNames }
-import ./fraction { Fraction, nat }
+import ./fraction { Fraction, bounds_add_up, nat }
 import ./plan { Plan, Positive, Wave }
 import ./pool { Pool }
 import ./reporting { Reporting, WaveOdds }
@@ -24,18 +24,28 @@ pub fn follow(plan: Plan, affected: BuildNames, reporting: Reporting) -> Outcome
     }
   }
 
+  // Nothing can halt the first wave.
+  claim if plan.waves.size > 0 { result.endings.starts[0].is_ratio(1, 1) }
+
+  // No more affected cars are reached than the plan updates.
+  claim result.affected_reached.is_within(plan.waves.sum(wave => wave.cars))
+
   var starts = List<Fraction>(), affected_reached = Fraction.of(0)
   for at in 0..plan.waves.size {
     invariant starts.size == at
-    invariant every earlier in 0..at {
-      if prospect_of(plan, earlier, affected, reporting) returns prospect {
-        starts[earlier] == prospect.starts
-      }
-    }
+    invariant if at > 0 { starts[0].is_ratio(1, 1) }
 
     prospect = prospect_of(plan, at, affected, reporting)
-    starts.push(prospect.starts)
+    spec before = affected_reached
     affected_reached = affected_reached.add(prospect.affected_reached)
+    proof bounds_add_up(
+      before,
+      plan.waves[..at].sum(wave => wave.cars),
+      prospect.affected_reached,
+      plan.waves[at].cars,
+      affected_reached,
+    )
+    starts.push(prospect.starts)
   }
 
   Outcome { endings: Endings(starts), affected_reached }
@@ -66,7 +76,15 @@ fn take_group(edit groups: List<Group>, builds: BuildNames) -> Group {
 // The chance that a wave starts, and the expected number of affected cars that it updates.
 type Prospect { starts: Fraction, affected_reached: Fraction }
 
+// The chance is at most one, and the wave reaches no more affected cars than it updates.
+spec fn Prospect.is_possible_for(self, wave: Wave) -> Bool {
+  @starts.is_within(1) and @affected_reached.is_within(wave.cars)
+}
+
 fn prospect_of(plan: Plan, at: Size, affected: BuildNames, reporting: Reporting) -> Prospect {
+  claim at < plan.waves.size and result.is_possible_for(plan.waves[at])
+  claim if at == 0 { result.starts.is_ratio(1, 1) }
+
   // Each earlier wave is drawn once, in order, and no other is.
   claim Pool.draw.calls.size == at
   claim before Pool.draw(_, cars, odds) {
@@ -111,11 +129,24 @@ spec fn is_drawn_for(
 }
 
 fn combine(groups: [Group], wave: Wave, halt_at: Positive) -> Prospect {
+  claim result.is_possible_for(wave)
+  claim if every group in groups { group.pool.is_untouched() } { result.starts.is_ratio(1, 1) }
+
   // `exposed` counts each outcome once for every affected car that the wave could draw.
   var reports = Tally.no_reports(halt_at), exposed = Tally.zero(halt_at)
   var whole = nat(1), candidates = 0
-  for group in groups {
+  for at, group in groups {
+    invariant reports.is_proper() and reports.sum() <= whole.value()
+    invariant exposed.is_proper() and exposed.sum() <= candidates * whole.value()
+    invariant if every earlier in groups[..at] { earlier.pool.is_untouched() } {
+      reports.weight(0) == whole.value()
+    }
+
     summary = group.pool.summary()
+    prove exposed.sum() * summary.reports.sum()
+      <= candidates * whole.value() * summary.whole.value()
+    prove reports.sum() * summary.per_affected_left.sum()
+      <= whole.value() * summary.cars_left * summary.whole.value()
     exposed = exposed.mul(summary.reports)
     if wave.builds.has_all(group.builds) {
       exposed.add_product(reports, summary.per_affected_left)

@@ -25,6 +25,25 @@ spec fn weight_in(weights: [Integer], reports: Int) -> Int {
   if 0 <= reports < weights.size { weights[reports].value() } else { 0 }
 }
 
+// None of its weights is negative. Only a last draw's recurrences use tallies that aren't proper.
+pub spec fn Tally.is_proper(self) -> Bool {
+  every reports in 0..@halt_at { @weight(reports) >= 0 }
+}
+
+pub spec fn Tally.sum(self) -> Int {
+  claim if @is_proper() { result >= @weight(0) >= 0 } by {
+    sum_grows(reports => @weight(reports), 1, @halt_at)
+  }
+
+  sum_below(@halt_at, reports => @weight(reports))
+}
+
+pub spec fn sum_below(limit: Int, weight: fn(Int) -> Int) -> Int {
+  decreases limit
+
+  if limit <= 0 { 0 } else { sum_below(limit - 1, weight) + weight(limit - 1) }
+}
+
 // It has no weight for any more reports than `most`. A linear tally, such as one car's, has at
 // most 1.
 pub spec fn Tally.has_at_most(self, most: Int) -> Bool {
@@ -52,6 +71,7 @@ pub spec fn Tally.terms_times(self, terms: Int, other: fn(Int) -> Int, reports: 
 
 pub fn Tally.zero(halt_at: Positive) -> Tally {
   claim result.halt_at == halt_at and every reports: Int { result.weight(reports) == 0 }
+  claim result.sum() == 0
 
   Tally { halt_at, weights: [] }
 }
@@ -65,7 +85,12 @@ pub fn Tally.constant(halt_at: Positive, weight: Nat) -> Tally {
   Tally { halt_at, weights: [weight.to_integer()] }
 }
 
-pub fn Tally.no_reports(halt_at: Positive) -> Tally { Tally.constant(halt_at, nat(1)) }
+pub fn Tally.no_reports(halt_at: Positive) -> Tally {
+  claim result.halt_at == halt_at and result.has_at_most(0) and result.weight(0) == 1
+  claim result.is_proper() and result.sum() == 1
+
+  Tally.constant(halt_at, nat(1))
+}
 
 pub spec fn Tally.is_one_car(self, halt_at: Int, odds: Odds) -> Bool {
   @halt_at == halt_at
@@ -76,6 +101,7 @@ pub spec fn Tally.is_one_car(self, halt_at: Int, odds: Odds) -> Bool {
 
 pub fn Tally.one_car(halt_at: Positive, odds: Odds) -> Tally {
   claim result.is_one_car(halt_at, odds)
+  claim result.is_proper() and result.sum() <= odds.total()
 
   var weights: List<Integer> = [odds.silent.to_integer()]
   if halt_at > 1 and not odds.heard.is_zero() { weights.push(odds.heard.to_integer()) }
@@ -85,6 +111,8 @@ pub fn Tally.one_car(halt_at: Positive, odds: Odds) -> Tally {
 pub fn Tally.scaled(self, factor: Int) -> Tally {
   claim result.halt_at == @halt_at
   claim every reports in 0..@halt_at { result.weight(reports) == @weight(reports) * factor }
+  claim result.sum() == @sum() * factor by { scaled_sum(result, self, factor, @halt_at) }
+  claim if @is_proper() and factor >= 0 { result.is_proper() }
 
   Tally { halt_at: @halt_at, weights: @weights.map(weight => weight.mul_int(factor)) }
 }
@@ -95,6 +123,8 @@ pub fn Tally.add(edit self, take other: Tally) {
   claim every reports in 0..@halt_at {
     @weight(reports) == (old self).weight(reports) + (old other).weight(reports)
   }
+
+  claim @sum() == (old self).sum() + (old other).sum()
 
   for reports, weight in take other.weights {
     invariant every each in 0..@halt_at {
@@ -113,6 +143,12 @@ pub fn Tally.add_product(edit self, left: Tally, right: Tally) {
   claim every reports in 0..@halt_at {
     @weight(reports)
       == (old self).weight(reports) + left.times(theirs => right.weight(theirs), reports)
+  }
+
+  claim if (old self).is_proper() and left.is_proper() and right.is_proper() {
+    @is_proper() and @sum() <= (old self).sum() + left.sum() * right.sum()
+  } by {
+    added_product_is_bounded(self, old self, left, right)
   }
 
   for left_reports, left_weight in left.weights {
@@ -155,6 +191,11 @@ pub fn Tally.mul(self, other: Tally) -> Tally {
   claim result.halt_at == @halt_at
   claim every reports in 0..@halt_at {
     result.weight(reports) == @times(theirs => other.weight(theirs), reports)
+  }
+
+  claim result.weight(0) == @weight(0) * other.weight(0)
+  claim if @is_proper() and other.is_proper() {
+    result.is_proper() and result.sum() <= @sum() * other.sum()
   }
 
   var product = Tally.zero(@halt_at)
@@ -204,8 +245,15 @@ pub fn Tally.divided_by(self, factor: Tally) -> Tally {
 
 // Returns the weight of there being too few reports to halt.
 pub fn Tally.total(self) -> Nat {
+  claim result.value() == @sum()
+
   var total = Integer.from_int(0)
-  for weight in @weights { total = total.add(weight) }
+  for at, weight in @weights {
+    invariant total.value() == sum_below(at, reports => @weight(reports))
+
+    total = total.add(weight)
+  }
+
   if total.negative { panic("a chance isn't negative") }
   total.magnitude
 }

@@ -78,3 +78,77 @@ pub spec fn Tally.emptied(self) -> Tally {
 
   Tally { halt_at: @halt_at, weights: [] }
 }
+
+// ## Bounds on totals
+
+// A sum of weights that aren't negative only grows, and stops growing where they end.
+pub proof fn sum_grows(weight: fn(Int) -> Int, fewer: Int, more: Int) {
+  require fewer <= more, every reports in 0..more { weight(reports) >= 0 }
+  decreases more
+  claim 0 <= sum_below(fewer, weight) <= sum_below(more, weight)
+
+  if more > 0 { sum_grows(weight, min(fewer, more - 1), more - 1) }
+}
+
+proof fn sum_ends(tally: Tally, limit: Int) {
+  require tally.is_proper()
+  decreases limit
+  claim sum_below(limit, reports => tally.weight(reports)) <= tally.sum()
+
+  if limit > tally.halt_at { sum_ends(tally, limit - 1) }
+}
+
+proof fn one_more_term(left: Tally, right: fn(Int) -> Int, last: Int, limit: Int) {
+  require last >= 0, every reports in -last..0 { right(reports) == 0 }
+  decreases limit
+  claim sum_below(limit, reports => left.terms_times(last + 1, right, reports))
+    == sum_below(limit, reports => left.terms_times(last, right, reports))
+      + left.weight(last) * sum_below(limit - last, right)
+
+  if limit > 0 { one_more_term(left, right, last, limit - 1) }
+}
+
+// A product's weights total at most the product of the totals, since some of them are dropped.
+pub proof fn product_is_bounded(left: Tally, right: fn(Int) -> Int, terms: Int) {
+  require left.is_proper(), 0 <= terms <= left.halt_at
+  require every reports in -left.halt_at..0 { right(reports) == 0 }
+  require every reports in 0..left.halt_at { right(reports) >= 0 }
+  decreases terms
+  claim every reports in 0..left.halt_at { left.terms_times(terms, right, reports) >= 0 }
+  claim sum_below(left.halt_at, reports => left.terms_times(terms, right, reports))
+    <= sum_below(terms, own => left.weight(own)) * sum_below(left.halt_at, right)
+
+  if terms > 0 {
+    product_is_bounded(left, right, terms - 1)
+    one_more_term(left, right, terms - 1, left.halt_at)
+    sum_grows(right, left.halt_at - terms + 1, left.halt_at)
+  }
+}
+
+proof fn added_product_is_bounded(total: Tally, added: Tally, left: Tally, right: Tally) {
+  require added.is_proper(), left.is_proper(), right.is_proper()
+  require total.halt_at == added.halt_at == left.halt_at
+  require every reports in 0..total.halt_at {
+    total.weight(reports)
+      == added.weight(reports) + left.times(theirs => right.weight(theirs), reports)
+  }
+
+  claim total.is_proper() and total.sum() <= added.sum() + left.sum() * right.sum()
+
+  product_is_bounded(left, theirs => right.weight(theirs), left.halt_at)
+  sum_ends(right, left.halt_at)
+  prove total.sum()
+    == added.sum() + sum_below(
+      total.halt_at,
+      reports => left.terms_times(left.halt_at, theirs => right.weight(theirs), reports),
+    )
+}
+
+proof fn scaled_sum(scaled: Tally, tally: Tally, factor: Int, limit: Int) {
+  require every reports in 0..limit { scaled.weight(reports) == tally.weight(reports) * factor }
+  decreases limit
+  claim sum_below(limit, reports => scaled.weight(reports))
+    == sum_below(limit, reports => tally.weight(reports)) * factor
+
+  if limit > 0 { scaled_sum(scaled, tally, factor, limit - 1) }
+}
