@@ -30,6 +30,9 @@ pub fn follow(plan: Plan, affected: BuildNames, reporting: Reporting) -> Outcome
   // No more affected cars are reached than the plan updates.
   claim result.affected_reached.is_within(plan.waves.sum(wave => wave.cars))
 
+  // Nor more than the fault affects, which holds because it's checked below.
+  claim result.affected_reached.is_within(plan.fleet.count_in(affected))
+
   var starts = List<Fraction>(), affected_reached = Fraction.of(0)
   for at in 0..plan.waves.size {
     invariant starts.size == at
@@ -46,6 +49,10 @@ pub fn follow(plan: Plan, affected: BuildNames, reporting: Reporting) -> Outcome
       affected_reached,
     )
     starts.push(prospect.starts)
+  }
+
+  if affected_reached.compare(Fraction.of(plan.fleet.cars_in(affected))) > 0 {
+    panic("no affected car is reached twice")
   }
 
   Outcome { endings: Endings(starts), affected_reached }

@@ -1,3 +1,4 @@
+import arrays
 import ./fleet { Cars }
 import ./model { Model, ModelBuild, ModelWave }
 import ./plan { WaveSize }
@@ -224,5 +225,53 @@ test "a wave is never halted unless the one before it was on an earlier day" (re
   endings = release.outcome().endings
   for at, wave in waves {
     if at == 0 or wave.day == waves[at - 1].day { expect endings.halt_before(at).is_zero() }
+  }
+}
+
+// The cars that a rollout updates on average, from its endings alone.
+fn cars_updated(plan: Plan, endings: Endings) -> Fraction {
+  var average = Fraction.of(0), updated = 0
+  for at, wave in plan.waves {
+    average = average.add(endings.halt_before(at).mul(Fraction.of(updated)))
+    updated += wave.cars
+  }
+
+  average.add(endings.finish().mul(Fraction.of(updated)))
+}
+
+test "every car that's updated is reached by a fault or by its opposite" (release: Release) {
+  // The opposite fault affects the other builds, and each car reports just as it did.
+  opposite = Release {
+    ..release,
+    is_affected: arrays.map(release.is_affected, is_affected => not is_affected),
+    fault_odds: release.false_odds,
+    false_odds: release.fault_odds,
+  }
+
+  (one, other) = (release.outcome(), opposite.outcome())
+  reached = one.affected_reached.add(other.affected_reached)
+  expect reached.compare(cars_updated(release.plan(), one.endings)) == 0
+  expect reached.compare(cars_updated(release.plan(), other.endings)) == 0
+}
+
+test "a rollout that updates the whole fleet reaches each affected car once" (release: Release) {
+  var plan = release.plan()
+  plan.add_wave(99, plan.fleet.names(), :rest) catch :too_few_cars(0) {}
+  unheard = follow(plan, release.affected(), release.reporting([99]))
+  expect unheard.endings.finish().is_one()
+  expect unheard.affected_reached.exact_text() == "{plan.fleet.cars_in(release.affected())}"
+}
+
+test "slower reports or a higher threshold never spare a car" (release: Release) {
+  usual = release.outcome()
+  slower = follow(
+    release.plan(),
+    release.affected(),
+    release.reporting([release.delays[0] + 1, release.delays[1]]),
+  )
+  higher = Release { ..release, extra_reports: 3 }.outcome()
+  for laxer in [slower, higher] {
+    expect usual.affected_reached.compare(laxer.affected_reached) <= 0
+    expect usual.endings.finish().compare(laxer.endings.finish()) <= 0
   }
 }
