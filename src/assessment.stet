@@ -12,10 +12,27 @@ pub data Assessment { without_fault: Outcome, by_fault: List<Outcome> } where by
 
 // Returns an assessment for each of the study's plans, in order.
 pub fn assess(study: Study) -> List<Assessment> {
+  claim result.size == study.plans.size
+  claim every at, plan in study.plans {
+    if assess_plan(plan, study) returns assessment { identical(result[at], assessment) }
+  }
+
   parallel.map(study.plans, plan => assess_plan(plan, study))
 }
 
 fn assess_plan(plan: Plan, study: Study) -> Assessment {
+  claim if follow(plan, BuildNames(), study.reporting) returns outcome {
+    identical(result.without_fault, outcome)
+  }
+
+  // No fault is left out, and each has its own builds and odds.
+  claim result.by_fault.size == study.faults.size
+  claim every at, fault in study.faults {
+    if follow(plan, fault.builds, fault.reporting) returns outcome {
+      identical(result.by_fault[at], outcome)
+    }
+  }
+
   (without_fault, by_fault) = parallel.both_complete(
     () => follow(plan, BuildNames(), study.reporting),
     () => parallel.map(study.faults, fault => follow(plan, fault.builds, fault.reporting)),

@@ -99,7 +99,19 @@ pub fn Plan.add_wave(edit self, day: Days, builds: BuildNames, size: WaveSize) {
   // A wave is refused for these reasons alone.
   claim succeeds == (is_in_order and splits_none(builds, old @waves) and 1 <= wanted <= waiting)
   claim if succeeds { @waves.size == old @waves.size + 1 } else { identical(self, old self) }
-  claim if succeeds { @waves[@waves.size - 1].cars == wanted }
+
+  // The wave that's added is the one that was asked for, and nothing else changes.
+  claim if succeeds {
+    @waves.last() is some(added)
+      and added.cars == wanted
+      and added.day == day
+      and added.builds == builds
+  }
+
+  claim if succeeds {
+    identical(self, Plan { ..old self, waves: @waves })
+      and identical(@waves[..@waves.size - 1], old @waves)
+  }
 
   if @waves.last() is some(previous) and day < previous.day {
     fail Refusal.starts_too_early(previous.day)
