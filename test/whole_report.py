@@ -1,0 +1,185 @@
+#!/usr/bin/env python3
+# Compares every word that the built program prints with a plain model's report, on seeded studies.
+# The model is written from SPEC.md and NOTES.md, and plays each rollout forward a car at a time.
+import json, os, random, subprocess
+from collections import Counter, defaultdict
+from fractions import Fraction
+
+STUDIES = 300
+CHANCES = ["0", "1", "1/3", "0.25", "90%", "0.000001", "99.9999%"]
+
+
+def chance(text):
+    return Fraction(text[:-1]) / 100 if text.endswith("%") else Fraction(text)
+
+
+def play(study, plan, fault):
+    """Returns the chance of a halt before each wave, that of finishing, and the cars reached."""
+    fleet, reporting, waves = study["fleet"], study["reporting"], plan["waves"]
+    builds, affected = list(fleet), fault.get("builds", [])
+    fault_chance = chance(fault.get("fault_chance", reporting["fault_chance"]))
+
+    # A history is the cars of each build that are waiting, and the reports known on each wave's day.
+    histories = {(tuple(fleet.values()), (0,) * len(waves)): Fraction(1)}
+    halts, reached = [], Fraction(0)
+    for number, wave in enumerate(waves):
+        running = {each: odds for each, odds in histories.items()
+                   if each[1][number] < plan["halt_at_reports"]}
+        halts.append(sum(histories.values()) - sum(running.values()))
+        audience = [at for at, build in enumerate(builds) if build in wave["builds"]]
+        for _ in range(wave["cars"]):
+            after = defaultdict(Fraction)
+            for (waiting, known), odds in running.items():
+                for at in (each for each in audience if waiting[each] > 0):
+                    drawn = odds * Fraction(waiting[at], sum(waiting[each] for each in audience))
+                    left = tuple(cars - (each == at) for each, cars in enumerate(waiting))
+                    is_affected = builds[at] in affected
+                    reports = fault_chance if is_affected else chance(reporting["false_chance"])
+                    reached += drawn * is_affected
+                    after[left, known] += drawn * (1 - reports)
+                    for delay in reporting["delays"]:
+                        heard = tuple(
+                            min(count + (wave["day"] + delay["days"] < later["day"]),
+                                plan["halt_at_reports"])
+                            for count, later in zip(known, waves))
+                        after[left, heard] += drawn * reports * chance(delay["share"])
+            running = {each: odds for each, odds in after.items() if odds}
+        histories = running
+
+    assert halts[0] == 0 and sum(halts) + sum(histories.values()) == 1
+    return halts, sum(histories.values()), reached
+
+
+def rounded(value, places):
+    whole, part = divmod(int(value * 10**places + Fraction(1, 2)), 10**places)
+    return f"{whole}.{part:0{places}}"
+
+
+def percent(value):
+    if value in (0, 1):
+        return f"{value * 100}%"
+    digits = rounded(value * 100, 3)
+    return {"0.000": "<0.001", "100.000": ">99.999"}.get(digits, digits) + "%"
+
+
+def average(value):
+    return "0" if value == 0 else {"0.00": "<0.01"}.get(rounded(value, 2), rounded(value, 2))
+
+
+def counted(count, noun):
+    return f"{count} {noun}" + "s" * (count != 1)
+
+
+def ending_lines(halts, finishes):
+    for number, halt in list(enumerate(halts, 1))[1:]:
+        yield f"halts before wave {number} {percent(halt)} exactly {halt}"
+    yield f"finishes {percent(finishes)} exactly {finishes}"
+
+
+def coverage_lines(fleet, waves):
+    late = []
+    for build, cars in fleet.items():
+        reach = [(number, wave["day"]) for number, wave in enumerate(waves, 1)
+                 if cars > 0 and build in wave["builds"]]
+        if not reach:
+            late.append(f"{build} ({counted(cars, 'car')}): no wave can")
+        elif reach[0][1] != waves[0]["day"]:
+            late.append(f"{build} ({counted(cars, 'car')}): not until wave %d, on day %d" % reach[0])
+    seen["several late builds"] += len(late) > 1
+    early = f"The early waves (day {waves[0]['day']})"
+    return [f"{early} can't reach:"] + late if late else [f"{early} can reach every build."]
+
+
+def left_out_lines(fleet, plan):
+    cars = sum(fleet.values()) - sum(wave["cars"] for wave in plan["waves"])
+    return [f"This plan never updates {counted(cars, 'car')}."] if cars else []
+
+
+def report_lines(study):
+    fleet, plans, standings = study["fleet"], study["plans"], []
+    yield f"Fleet: {counted(sum(fleet.values()), 'car')} in {counted(len(fleet), 'build')}"
+    for plan in plans:
+        yield f'Plan "{plan["name"]}", which halts at {counted(plan["halt_at_reports"], "report")}'
+        yield "wave day cars drawn from"
+        for number, wave in enumerate(plan["waves"], 1):
+            is_all = len(wave["builds"]) == len(fleet)
+            audience = "the whole fleet" if is_all else ", ".join(wave["builds"])
+            yield f"{number} {wave['day']} {wave['cars']} {audience}"
+        yield from coverage_lines(fleet, plan["waves"]) + left_out_lines(fleet, plan)
+
+        halts, finishes, _ = play(study, plan, {})
+        needless = 1 - finishes
+        yield "With no fault"
+        yield from ending_lines(halts, finishes)
+        yield f"needless halt {percent(needless)} exactly {needless}"
+        by_fault = {}
+        for fault in study["faults"]:
+            halts, finishes, reached = play(study, plan, fault)
+            by_fault[fault["name"]] = reached
+            cars = counted(sum(fleet[build] for build in fault["builds"]), "car")
+            yield f'With fault "{fault["name"]}", which affects {cars}'
+            yield from ending_lines(halts, finishes)
+            yield f"affected cars reached, on average {average(reached)} exactly {reached}"
+        standings.append((max(by_fault.values()), needless, len(standings),
+                          max(by_fault, key=by_fault.get)))
+
+    yield "Worst cases"
+    yield "plan worst fault cars reached needless halt"
+    for worst, needless, at, fault in standings:
+        yield f"{plans[at]['name']} {fault} {average(worst)} {percent(needless)}"
+    mildest, _, best, _ = min(standings)
+    yield f'Mildest worst case: plan "{plans[best]["name"]}"'
+    for worst, _, at, _ in standings:
+        if at != best and worst == mildest:
+            seen["a tie with an earlier plan" if at < best else "a tie with a later plan"] += 1
+            yield f'It ties with "{plans[at]["name"]}", and is no likelier to halt needlessly.'
+    yield from left_out_lines(fleet, plans[best])
+
+
+def some_of(builds):
+    return rng.sample(builds, rng.randint(1, len(builds)))
+
+
+def random_plan(name, fleet):
+    waves, day = [], rng.randint(0, 2)
+    while not waves:
+        for _ in range(6):
+            builds = some_of(list(fleet))
+            overlapping = [wave for wave in waves if set(wave["builds"]) & set(builds)]
+            left = sum(fleet[build] for build in builds) - sum(wave["cars"] for wave in overlapping)
+            if left > 0 and all(set(wave["builds"]) <= set(builds) for wave in overlapping):
+                waves.append({"day": day, "cars": rng.randint(1, min(left, 4)), "builds": builds})
+                day += rng.randint(0, 3)
+    return {"name": name, "halt_at_reports": rng.randint(1, 3), "waves": waves}
+
+
+def random_study():
+    fleet = {build: rng.randint(build == "a", 5) for build in "abcd"[:rng.randint(1, 4)]}
+    shares = rng.choice([["1"], ["30%", "0.7"], ["1/6", "0", "5/6"]])
+    faults = [{"name": name, "builds": some_of(list(fleet))} for name in ["f", "g", "h"]]
+    faults[1]["fault_chance"] = rng.choice(CHANCES)
+    return {
+        "fleet": fleet,
+        "reporting": {
+            "fault_chance": rng.choice(CHANCES),
+            "false_chance": rng.choice(CHANCES),
+            "delays": [{"days": rng.randint(0, 4), "share": share} for share in shares],
+        },
+        "faults": faults,
+        "plans": [random_plan(name, fleet) for name in ["p", "q", "r"]],
+    }
+
+
+rng, seen = random.Random(1), Counter()
+for _ in range(STUDIES):
+    study = random_study()
+    output = subprocess.run([os.environ["PROGRAM"], "--exact", "-"], input=json.dumps(study),
+                            capture_output=True, text=True, check=True).stdout
+    printed = [" ".join(line.split()) for line in output.splitlines() if line.strip()]
+    expected = list(report_lines(study))
+    assert printed == expected, "\n".join([json.dumps(study), output] + expected)
+    seen.update(bound for bound in ["<0.001%", ">99.999%", "<0.01 "] if bound in output)
+
+# The studies have to reach the rare lines, or the comparison would say nothing about them.
+print(dict(seen))
+assert len(+seen) == 6
