@@ -275,3 +275,14 @@ test "slower reports or a higher threshold never spare a car" (release: Release)
     expect usual.endings.finish().compare(laxer.endings.finish()) <= 0
   }
 }
+
+fn is_slow(sizes: [Positive]) -> Bool {
+  var plan = Plan("large", 1, fleet_of([1_000_000]))
+  for day, cars in sizes { plan.add_wave(day, builds_of("a"), :exactly(cars)) }
+  may_be_slow(plan)
+}
+
+test "a plan is slow from the sizes that README.md gives" {
+  expect not is_slow([1_000_000]) and not is_slow([2_000, 18_000, 900_000])
+  expect is_slow([2_000, 18_001, 1]) and is_slow([2_001, 1, 1])
+}

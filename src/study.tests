@@ -55,3 +55,34 @@ test "refuses bad waves" {
   expect complaint(`{"day": 0, "cars": 1}, {"day": 2, "cars": "rest"}`, "")
     == "plans[0].waves: needs at least one wave"
 }
+
+test "a misspelled field is refused wherever it is" {
+  (field, path) = each(
+    (`"fleet":`, "typo"),
+    (`"false_chance":`, "reporting.typo"),
+    (`"share":`, "reporting.delays[0].typo"),
+    (`"name": "radio"`, "faults[1].typo"),
+    (`"name": "open"`, "plans[0].typo"),
+  )
+
+  expect complaint(field, `"typo": 1, ` + field).starts_with("{path}: ")
+}
+
+test "a build's name can't forge a line of the report" {
+  expect complaint(`"new": 3`, `"new": 3, "a\nb": 1`)
+    .ends_with(": a name can't be blank or have control characters")
+}
+
+test "a build with no cars is kept" {
+  study = Study.parse(small_study.replace(`"new": 3`, `"new": 3, "retired": 0`))
+  expect study.fleet.builds.last() == Build { name: "retired", cars: 0 }
+}
+
+test "refuses an empty list of builds, faults or plans" {
+  expect complaint(`["old"]`, "[]").starts_with("faults[0].builds: ")
+  expect complaint(`["new"]}`, "[]}").starts_with("plans[1].waves[0].builds: ")
+
+  list = each("faults", "plans")
+  (_, some(rest)) = small_study.cut_text("\"{list}\": [") else panic("the sample has that list")
+  expect complaint(rest.cut_text("\n  ]").0, "").starts_with("{list}: ")
+}
