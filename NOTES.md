@@ -17,6 +17,8 @@
 4. Every figure is exact until it's printed, and rounding never shows a risk as none or as certain.
 5. Every build that the early waves can't reach is named.
 6. No candidate plan has a milder worst case than the one that's recommended.
+7. No wave is likelier to start than the one before it, and the first always starts.
+8. No more affected cars are reached than the fault affects, or than the plan updates.
 
 ## Other rules that a user would notice
 - Cars that a fault doesn't affect still send false reports, and those count toward a halt.
@@ -26,8 +28,9 @@
 - A plan may leave cars out. It's still compared, and the report says how many it never updates.
 - A build with no cars is allowed, and is named as one that no wave can reach.
 - If worst cases tie, the plan that's least likely to halt needlessly wins, and then the first
-  listed. The tie is named.
+  listed. The tie is named. If faults tie for a plan's worst, the first listed is named.
 - Chances are rounded to 0.001% and cars to 0.01, so the rounded chances may not add up to 100%.
-  Plans are compared on the exact figures.
+  Plans are compared on the exact figures. An average isn't a chance, so 1.999 of 2 affected cars is
+  shown as 2.00.
 - A chance in JSON is read from its digits, so 0.1 is exactly a tenth. Exponents (1e-3) are refused.
 - Unknown fields, repeated names, and names that are blank or have control characters are refused.

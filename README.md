@@ -73,18 +73,38 @@ plan has over 20,000 cars before its last wave, or over 2,000 before its last tw
 
 ## What's proved, and what's tested
 
-Proved, for every input:
+Proved, for every input on which the command doesn't panic or run out of memory:
 - A plan takes a wave only if enough of its builds' cars are still waiting, however the earlier
-  draws fell. So no plan needs to update a car twice.
-- The share of a wave's reports that counts toward a later wave is exactly the share that arrives
-  before that wave's day. Using that share in the rollout's arithmetic is only tested.
-- The chances of halting at each wave and of finishing total exactly one. That none of them is
-  negative is checked on every run.
+  draws fell. So no plan needs to update a car twice. It keeps each wave just as it was given.
+- A wave's chance of starting is worked out from one draw for each earlier wave. Each has that
+  wave's number of cars, and their chance of reporting times exactly the share of reports that
+  arrives before the later wave's day. No report counts if there are too few cars to halt it.
+  That each draw is made from the right builds is only tested.
+- The first wave is certain to start. Each later halt is exactly the fall in the chance of starting
+  from one wave to the next, and finishing is the last wave's chance. Together they total one.
+- No wave's chance of starting is above one, and no more affected cars are reached on average than
+  the plan updates. These are only upper bounds, which a figure that's too low would also meet.
+- The recurrences that speed up a last draw give exactly what drawing car by car means.
+- Adding, multiplying, comparing and reducing fractions is exact.
+- A chance is rounded to something that reads as 0% or 100% only if it's exactly that, and an
+  average to something that reads as 0 only if it's 0.
 - The builds that are found to be out of the early waves' reach are exactly those that no wave on
-  the first day can draw from.
-- Given the figures, no plan has a milder worst case than the one that's picked.
+  the first day can draw from. Each comes with the first wave that can, if there is one.
+- Every plan is assessed against every fault. Given the figures, no plan has a milder worst case
+  than the one that's picked. A tie goes to the plan that's least likely to halt needlessly, and
+  then to the first.
+
+Checked on every run, so that the command panics before it prints a report that breaks them:
+- No wave is likelier to start than the one before it, so no halt has a negative chance.
+- No more affected cars are reached on average than the fault affects.
+- No draw takes more cars than are left, and no division leaves a remainder.
 
 Only tested:
-- The chances and the numbers of cars themselves. They're compared, as exact fractions, with a model
-  that plays out every history of a small fleet, and with textbook formulas on larger waves.
-- Reading the study, breaking ties, and writing the report.
+- The chances and the numbers of cars themselves, which come from putting the draws together.
+  They're compared, as exact fractions, with two models that play out every history of a small
+  fleet, and with textbook formulas on larger waves. Other tests check that reports which are too
+  late change nothing, and that slower reports or a higher threshold never spare a car.
+- Reading the study, a rounded figure's digits, and writing the report. The proofs stop before the
+  report, so test/whole_report.py compares every word of 300 reports with a model's.
+
+The gate needs python3, for the two Python scripts in test/.
