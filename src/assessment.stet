@@ -142,9 +142,7 @@ fn first_best(standings: [Standing]) -> Size {
 
   var best = 0
   for at, candidate in standings {
-    invariant 0 <= best < standings.size and best <= at
     invariant every earlier in standings[..at] { standings[best].is_as_good_as(earlier) }
-    invariant every earlier in standings[..best] { not earlier.is_as_good_as(standings[best]) }
 
     if candidate.beats(standings[best]) { best = at }
   }

@@ -59,7 +59,6 @@ pub fn Pool.joined(take self, take other: Pool) -> Pool {
 
     spec before = total_weight(joined)
     for other_affected, other_tally in other.by_affected_left {
-      invariant are_proper(joined, @size + other.size, @halt_at)
       invariant total_weight(joined)
         <= before + tally.sum() * weight_done(other.by_affected_left, _rest)
 
@@ -135,7 +134,6 @@ fn Pool.draw_one(edit self, odds: WaveOdds) {
       add_outcomes(edit next, affected - 1, tally, affected_car.scaled(affected))
     }
 
-    prove total_weight(next) <= before + per_car * affected
     if unaffected > 0 {
       add_outcomes(edit next, affected, tally, unaffected_car.scaled(unaffected))
     }

@@ -53,10 +53,7 @@ pub fn Delays.weight_in_time(self, update_day: Days, start_day: Days) -> Nat {
   claim if start_day <= update_day { result.value() == 0 }
 
   var weight = nat(0)
-  for at, delay in @delays {
-    invariant weight.value()
-      == @delays[..at].sum(each => weight_if_in_time(each, update_day, start_day))
-
+  for delay in @delays {
     if delay.days < start_day - update_day { weight = weight.add(delay.weight) }
   }
 

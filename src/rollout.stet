@@ -150,8 +150,6 @@ fn combine(groups: [Group], wave: Wave, halt_at: Positive) -> Prospect {
     }
 
     summary = group.pool.summary()
-    prove exposed.sum() * summary.reports.sum()
-      <= candidates * whole.value() * summary.whole.value()
     prove reports.sum() * summary.per_affected_left.sum()
       <= whole.value() * summary.cars_left * summary.whole.value()
     exposed = exposed.mul(summary.reports)

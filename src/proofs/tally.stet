@@ -1,4 +1,4 @@
-// Lemmas about products of tallies. Each is an induction on how many of the terms are added up.
+// Lemmas about products and totals of tallies. Most are inductions on how many terms are added up.
 
 part of tally
 
