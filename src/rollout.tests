@@ -1,4 +1,3 @@
-import arrays
 import ./fleet { Cars }
 import ./model { Model, ModelBuild, ModelWave }
 import ./plan { WaveSize }
@@ -241,9 +240,10 @@ fn cars_updated(plan: Plan, endings: Endings) -> Fraction {
 
 test "every car that's updated is reached by a fault or by its opposite" (release: Release) {
   // The opposite fault affects the other builds, and each car reports just as it did.
+  [a, b, c] = release.is_affected
   opposite = Release {
     ..release,
-    is_affected: arrays.map(release.is_affected, is_affected => not is_affected),
+    is_affected: [not a, not b, not c],
     fault_odds: release.false_odds,
     false_odds: release.fault_odds,
   }
