@@ -58,8 +58,9 @@ mistake in the study, 2 for a bad command line or an unreadable file, and 3 if o
 ## How long it takes
 
 Exact fractions grow with every car that's drawn. The fleet's size and the last wave's hardly
-matter, but the earlier waves' do, and the time also grows in step with `halt_at_reports`. These are
-for a million cars, one fault and a halt at 5 reports:
+matter, but the earlier waves' do. The time also grows with the number of waves, plans and faults,
+with `halt_at_reports` and with the digits of the chances. These are for a million cars, waves from
+the whole fleet, one fault and a halt at 5 reports:
 
 | Waves before the last | Time |
 |-|-:|
@@ -68,8 +69,11 @@ for a million cars, one fault and a halt at 5 reports:
 | 100, 1,000, 10,000 | 20 s |
 | 100, 200, 400, 800, 1,600 | 37 s |
 
-Doubling every wave takes four to eight times as long. The command warns on standard error if a
-plan has over 20,000 cars before its last wave, or over 2,000 before its last two.
+Doubling every wave takes four to eight times as long. Trials in separate builds that a later wave
+brings together can cost far more: two of 500 cars, then 2,000 and then the rest, take a minute.
+
+The command warns on standard error, as it starts, if a plan has over 20,000 cars before its last
+wave, or over 2,000 before its last two. Any study that's still running after 10 s says so there.
 
 ## What's proved, and what's tested
 
@@ -107,4 +111,4 @@ Only tested:
 - Reading the study, a rounded figure's digits, and writing the report. The proofs stop before the
   report, so test/whole_report.py compares every word of 300 reports with a model's.
 
-The gate needs python3, for the two Python scripts in test/.
+The gate needs python3, for the Python scripts in test/.

@@ -1,8 +1,10 @@
 // cars-reached [--exact] STUDY
 
 import cli
+import cores
 import io
 import json
+import tasks
 import ./assessment { assess }
 import ./report { report }
 import ./rollout { may_be_slow }
@@ -24,6 +26,24 @@ fn complaint(mistake: json.Error, source: [u8]) -> LogLine {
   "cars-reached: line {line_number}: {mistake}"
 }
 
+data Finished { text: Text }
+
+// Returns what `work` does, and tells the user if that's taking long. Too much bears on the time
+// for `may_be_slow` to foresee it all, so a second core watches the clock.
+fn with_notice_if_slow(work: concurrent fn() -> Text) -> Text {
+  cores.each(2, core => {
+    // Failing brings the text back, and cancels the other core's sleep.
+    if core == 0 { fail Finished { text: work() } }
+    if tasks.sleep(10s) is :woke {
+      Log.line("cars-reached: still working. Exact figures for this study may take very long")
+    }
+  }) catch finished {
+    return finished.text
+  }
+
+  panic("the first core always ends by failing")
+}
+
 fn main() -> u8 {
   options = cli.read<Options>("cars-reached") catch e { return cli.report(e) }
   source = io.reader_or_stdin(options.study.path()).read_all() catch e {
@@ -39,9 +59,8 @@ fn main() -> u8 {
     }
   }
 
-  io.write_stdout(report(study, assess(study), options.exact)) catch e {
-    return io.report(3, "cars-reached: output was lost: {e}")
-  }
+  text = with_notice_if_slow(() => report(study, assess(study), options.exact))
+  io.write_stdout(text) catch e { return io.report(3, "cars-reached: output was lost: {e}") }
 
   0
 }

@@ -119,3 +119,15 @@ test "a plan that may take very long gets a warning, and still its figures" with
     expect result.exit_code == 0 and result.stdout.contains("Mildest worst case")
   })
 }
+
+test "work that takes over 10 s gets one notice, and no work's result is lost or held up" {
+  (time, notices) = each((0s, 0), (9s, 0), (11s, 1), (2h, 1))
+  start = Clock.monotonic()
+  text = with_notice_if_slow(() => {
+    _ = tasks.sleep(time)
+    "the report"
+  })
+
+  expect text == "the report" and Log.line.calls.size == notices
+  expect Clock.monotonic() - start < time + 100ms
+}
