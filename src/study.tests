@@ -86,3 +86,7 @@ test "refuses an empty list of builds, faults or plans" {
   (_, some(rest)) = small_study.cut_text("\"{list}\": [") else panic("the sample has that list")
   expect complaint(rest.cut_text("\n  ]").0, "").starts_with("{list}: ")
 }
+
+test "a fault that lists a build twice is refused" {
+  expect complaint(`["old"]`, `["old", "old"]`) == "faults[0].builds[1]: is already used"
+}
