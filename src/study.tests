@@ -90,3 +90,22 @@ test "refuses an empty list of builds, faults or plans" {
 test "a fault that lists a build twice is refused" {
   expect complaint(`["old"]`, `["old", "old"]`) == "faults[0].builds[1]: is already used"
 }
+
+// Spellings of one name, which look the same in the report.
+const spellings: List<Text> = ["coupé", "coupé ", " coupé", "coupé\u{a0}", "coupe\u{301}"]
+
+test "no list of names takes the same one twice, however it's spelled" {
+  (first, second) = (each(spellings), each(spellings))
+  (one, other) = each((`"old"`, `"new"`), (`"brakes"`, `"radio"`), (`"open"`, `"new first"`))
+  named = small_study.replace(one, json.quote(first))
+  expect Study.parse(named.replace(other, json.quote(second))) fails json.Error { .. }
+
+  // Names that a reader can tell apart are still taken.
+  _ = Study.parse(named.replace(other, json.quote(each("coupe", "Coupé", "coupé 2"))))
+}
+
+test "no list of builds takes the same one twice" {
+  list = each(`["old"]`, `["new"],`, `["new"]}`)
+  repeated = each(`["old", "new", `, `["new", "old", `)
+  expect complaint(list, list.replace("[", repeated)).ends_with(".builds[2]: is already used")
+}
