@@ -34,3 +34,5 @@
   shown as 2.00.
 - A chance in JSON is read from its digits, so 0.1 is exactly a tenth. Exponents (1e-3) are refused.
 - Unknown fields, repeated names, and names that are blank or have control characters are refused.
+  That includes a build that's listed twice. Names that differ only by spaces at their ends, or in
+  how an accent was typed, are repeats. Names that differ in case aren't.

@@ -1,6 +1,7 @@
 // What the release team supplies, and how it's read from JSON.
 
 import json { Node }
+import unicode
 import ./fleet { Build, BuildNames, Fleet }
 import ./fraction { Fraction }
 import ./plan { Plan, WaveSize }
@@ -24,9 +25,9 @@ pub fn Study.parse(source: [u8]) -> Study {
 }
 
 fn read_fleet(node: Node) -> Fleet {
-  var builds = List<Build>(), total = 0
+  var builds = List<Build>(), used = UsedNames {}, total = 0
   for entry in node.entries() {
-    check_name(entry.value, entry.name)
+    used.add(entry.value, entry.name)
     cars = entry.value.int(min: 0)
     total = total.checked_add(cars) else fail node.error("has too many cars to count")
     builds.push(Build { name: entry.name, cars })
@@ -70,28 +71,36 @@ fn read_chance(node: Node) -> Chance {
 
 // Reads a list of one or more objects that have different names.
 fn read_named<T: Owned>(list: Node, read_item: fn(Node, Str) -> T fails json.Error) -> List<T> {
-  var names = Set<Text>()
+  var used = UsedNames {}
   list.list(min_items: 1, node => {
     name = node.at("name").text()
-    check_name(node.at("name"), name)
-    if names.has(name) { fail node.at("name").error("is already used") }
-    names.add(name)
+    used.add(node.at("name"), name)
     read_item(node, name)
   })
 }
 
-// Names are printed, so they mustn't be able to forge a line of the report.
-fn check_name(node: Node, name: Str) {
+// The names that one list has had so far.
+type UsedNames { keys: Set<Text> = Set() }
+
+fn UsedNames.add(edit self, node: Node, name: Str) {
+  // Names are printed, so they mustn't be able to forge a line of the report.
   if name.is_blank() or name.char_list().any(letter => letter.is_unsafe_to_print()) {
     fail node.error("a name can't be blank or have control characters")
   }
+
+  // A space at either end, or another way of typing an accent, doesn't make a different name.
+  key = unicode.nfc(unicode.trim(name))
+  if @keys.has(key) { fail node.error("is already used") }
+  @keys.add(key)
 }
 
 fn read_builds(list: Node, fleet: Fleet) -> BuildNames {
   known = fleet.names()
+  var used = UsedNames {}
   names = list.list(min_items: 1, node => {
     name = node.text()
     if not known.has(name) { fail node.error("isn't a build in the fleet") }
+    used.add(node, name)
     name
   })
 
