@@ -131,3 +131,16 @@ test "work that takes over 10 s gets one notice, and no work's result is lost or
   expect text == "the report" and Log.line.calls.size == notices
   expect Clock.monotonic() - start < time + 100ms
 }
+
+test "a complaint names the build or the field that's wrong" with scenarios {
+  with_tool(() => {
+    (before, after, complaint) = each(
+      (`"new": 3`, `"new": -3`, `"fleet.new": must be a whole number, 0 or more`),
+      (`"fleet":`, `"colour": 1, "fleet":`, `"colour": isn't allowed here`),
+      (`"new": 3`, `"new": 3, "old": 1`, `"fleet.old": is given twice`),
+    )
+
+    expect run_command("-", input: small_study.replace(before, after))
+      == CommandResult { exit_code: 1, stderr: "cars-reached: {complaint}\n" }
+  })
+}
