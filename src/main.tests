@@ -144,3 +144,56 @@ test "a complaint names the build or the field that's wrong" with scenarios {
       == CommandResult { exit_code: 1, stderr: "cars-reached: {complaint}\n" }
   })
 }
+
+// Some JSON with one mistake in it, at `path`.
+data Slip { path: Text, source: Text }
+
+// Spoils each value in turn, repeats each field, and adds a field to each object. No value in a
+// study may be `true`.
+fn slips_in(node: json.Node, path: Str) -> List<Slip> {
+  var slips = List<Slip>()
+  if path != "" { slips.push(Slip { path, source: "true" }) }
+  if node.as_list() is some(items) {
+    parts = items.map(item => item.json())
+    for at in 0..parts.size {
+      for slip in slips_in(node.item(at), "{path}[{at}]") {
+        slips.push(Slip { ..slip, source: "[{joined_with(parts, at, slip.source)}]" })
+      }
+    }
+  }
+
+  if node.as_object() is some(members) {
+    prefix = if path == "" { "" } else { "{path}." }
+    parts = members.map(member => "\"{member.name}\": {member.value.json()}")
+    slips.push(Slip { path: "{prefix}extra", source: "\{{parts.join(",")}, \"extra\": true}" })
+    for at, member in members.list() {
+      inner = prefix + member.name
+      slips.push(Slip { path: inner, source: "\{{parts.join(",")}, {parts[at]}}" })
+      for slip in slips_in(member.value, inner) {
+        spoiled = joined_with(parts, at, "\"{member.name}\": {slip.source}")
+        slips.push(Slip { ..slip, source: "\{{spoiled}}" })
+      }
+    }
+  }
+
+  slips
+}
+
+fn joined_with(take parts: List<Text>, at: Size, replacement: Str) -> Text {
+  parts[at] = replacement
+  parts.join(",")
+}
+
+test "wherever a mistake is, the complaint gives its whole path" with scenarios {
+  with_tool(() => {
+    slips = slips_in(json.parse(small_study).root(), "")
+    unplaced = slips.filter(slip => {
+      result = run_command("-", input: slip.source)
+      expect result.exit_code == 1 and result.stdout == ""
+      not result.stderr.starts_with("cars-reached: \"{slip.path}\": ")
+    })
+
+    expect unplaced.map(slip => slip.path) == []
+    expect slips.size == 86  // Two for each of 31 fields, and one each for 12 objects and 12 items.
+  })
+}
