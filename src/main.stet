@@ -4,6 +4,7 @@ import cli
 import cores
 import io
 import json
+import system
 import tasks
 import ./assessment { assess }
 import ./report { report }
@@ -21,9 +22,11 @@ Options is cli.Cli { study as "STUDY" }
 
 // A syntax error has an offset, and any other mistake has a path in the JSON.
 fn complaint(mistake: json.Error, source: [u8]) -> LogLine {
-  offset = mistake.offset else return "cars-reached: {mistake}"
+  // The error's own text is for logs, and hides the names in that path.
+  message = system.unquoted_line(mistake.public_message())
+  offset = mistake.offset else return "cars-reached: {message}"
   line_number = source.first_items(offset).count(byte => byte == '\n') + 1
-  "cars-reached: line {line_number}: {mistake}"
+  "cars-reached: line {line_number}: {message}"
 }
 
 data Finished { text: Text }

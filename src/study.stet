@@ -14,7 +14,7 @@ pub data Study { fleet: Fleet, reporting: Reporting, faults: List<Fault>, plans:
   where not faults.is_empty(), not plans.is_empty()
 
 pub fn Study.parse(source: [u8]) -> Study {
-  document = json.parse(source)
+  document = parse_json(source)
   document.deny_unknown_names(["fleet", "reporting", "faults", "plans"])
   fleet = read_fleet(document.at("fleet"))
   reporting = read_reporting(document.at("reporting"))
@@ -22,6 +22,32 @@ pub fn Study.parse(source: [u8]) -> Study {
     read_named(document.at("faults"), (node, name) => read_fault(node, name, fleet, reporting))
   plans = read_named(document.at("plans"), (node, name) => read_plan(node, name, fleet))
   Study { fleet, reporting, faults, plans }
+}
+
+// The parser refuses a repeated field without saying where it is, so that's looked for here.
+fn parse_json(source: [u8]) -> json.Doc {
+  json.parse(source) catch e {
+    if e.cause is :duplicate_name {
+      deny_repeated_fields(json.parse_with(source, json.Options { allow_duplicates: true }).root())
+    }
+
+    fail e
+  }
+}
+
+fn deny_repeated_fields(node: Node) {
+  match node.value() {
+    :list(items) => for item in items { deny_repeated_fields(item) }
+    :object(fields) => {
+      var names = Set<Text>()
+      for field in fields {
+        if names.has(field.name) { fail field.value.error("is given twice") }
+        names.add(field.name)
+        deny_repeated_fields(field.value)
+      }
+    }
+    else => {}
+  }
 }
 
 fn read_fleet(node: Node) -> Fleet {
