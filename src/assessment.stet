@@ -41,7 +41,12 @@ fn assess_plan(plan: Plan, study: Study) -> Assessment {
   Assessment { without_fault, by_fault }
 }
 
-pub fn Assessment.needless_halt(self) -> Fraction { @without_fault.endings.any_halt() }
+pub fn Assessment.needless_halt(self) -> Fraction {
+  // An update with no fault either halts needlessly or finishes.
+  claim if @without_fault.endings.finish() returns finish { Fraction.of(1).is_sum(result, finish) }
+
+  @without_fault.endings.any_halt()
+}
 
 // Returns the index of the first fault that reaches the most affected cars.
 pub fn Assessment.worst_fault(self) -> Size {
