@@ -80,12 +80,14 @@ wave, or over 2,000 before its last two. Any study that's still running after 10
 Proved, for every input on which the command doesn't panic or run out of memory:
 - A plan takes a wave only if enough of its builds' cars are still waiting, however the earlier
   draws fell. So no plan needs to update a car twice. It keeps each wave just as it was given.
-- A wave's chance of starting is worked out from one draw for each earlier wave. Each has that
-  wave's number of cars, and their chance of reporting times exactly the share of reports that
+- To work out a wave's chance of starting, one draw is asked for from each earlier wave. Each has
+  that wave's number of cars, and their chance of reporting times exactly the share of reports that
   arrives before the later wave's day. No report counts if there are too few cars to halt it.
-  That each draw is made from the right builds is only tested.
+  That each draw is then made at those odds, and from the right builds, is only tested. So it takes
+  tests as well to show that a late report can't stop a wave.
 - The first wave is certain to start. Each later halt is exactly the fall in the chance of starting
   from one wave to the next, and finishing is the last wave's chance. Together they total one.
+  The chance of a needless halt is exactly that of not finishing when there's no fault.
 - No wave's chance of starting is above one, and no more affected cars are reached on average than
   the plan updates. These are only upper bounds, which a figure that's too low would also meet.
 - The recurrences that speed up a last draw give exactly what drawing car by car means.
