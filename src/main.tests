@@ -81,6 +81,128 @@ test "a plan that wins by stopping short says so, and names the build it never r
   })
 }
 
+const spring_release: Str = embed "../examples/spring-release.json"
+
+test "a plan that updates one car doesn't win the spring release" with scenarios {
+  with_tool(() => {
+    one_car = `{"name": "one car", "halt_at_reports": 3, "waves": [{"day": 0, "cars": 1}]}`
+    study = spring_release.replace(`"plans": [`, `"plans": [` + one_car + ",")
+    expect verdict_on(study) == [
+      `Mildest worst case: plan "everyone"`,
+      `  Plan "one car" is passed over: it updates 99,999 cars fewer.`,
+    ]
+  })
+}
+
+// Returns the lines of the report's last block.
+fn verdict_on(study: Str) -> List<Text> {
+  result = run_command("-", input: study)
+  expect result.exit_code == 0 and result.stderr == ""
+  block = result.stdout.split_text("\n\n").last() else panic("a split has a part")
+  block.lines().map(line => "{line}")
+}
+
+// A study of ten cars, in which one fault affects the four old ones.
+fn study_of(plans: [Text]) -> Text {
+  `
+    {
+      "fleet": {"new": 6, "old": 4},
+      "reporting": {"fault_chance": "50%", "false_chance": "10%", "delays": [{"days": 1, "share": 1}]},
+      "faults": [{"name": "charging", "builds": ["old"]}],
+      "plans": [PLANS]
+    }
+    `.replace("PLANS", plans.join(", "))
+}
+
+// The waves are two days apart, and each is given as its JSON from the value of "cars" on.
+fn plan_of(name: Str, waves: [Str], halt_at: Int = 1) -> Text {
+  listed = List.filled_by(waves.size, at => "\{\"day\": {2 * at}, \"cars\": {waves[at]}}")
+  "\{\"name\": \"{name}\", \"halt_at_reports\": {halt_at}, \"waves\": [{listed.join(", ")}]}"
+}
+
+test "a plan that stops short is passed over, whether it's milder or not" with scenarios {
+  with_tool(() => {
+    (name, cars, fewer) = each(("one car", "1", "9 cars"), ("nine at once", "9", "1 car"))
+    expect verdict_on(study_of([plan_of("staged", ["2", `"rest"`]), plan_of(name, [cars])])) == [
+      `Mildest worst case: plan "staged"`,
+      "  Plan \"{name}\" is passed over: it updates {fewer} fewer.",
+    ]
+  })
+}
+
+test "a plan can't win by leaving out the affected build" with scenarios {
+  with_tool(() => {
+    study = study_of([
+      plan_of("new only", [`2, "builds": ["new"]`, `"rest", "builds": ["new"]`]),
+      plan_of("staged", ["2", `"rest"`]),
+    ])
+
+    expect verdict_on(study.replace(`"new": 6, "old": 4`, `"new": 1500, "old": 1200`)) == [
+      `Mildest worst case: plan "staged"`,
+      `  Plan "new only" is passed over: it updates 1,200 cars fewer.`,
+    ]
+  })
+}
+
+test "plans that are passed over keep their rows, and are named in the study's order"
+    with scenarios {
+  with_tool(() => {
+    study = study_of([
+      plan_of("one short", ["2", "7"]),
+      plan_of("at once", [`"rest"`]),
+      plan_of("counted", ["2", "8"]),
+      plan_of("trial", ["3"]),
+    ])
+
+    ending = `
+      Worst cases
+        plan       worst fault  cars reached  needless halt
+        one short  charging             2.43        19.000%
+        at once    charging             4.00             0%
+        counted    charging             2.67        19.000%
+        trial      charging             1.20             0%
+
+      Mildest worst case: plan "counted"
+        Plan "one short" is passed over: it updates 1 car fewer.
+        Plan "trial" is passed over: it updates 7 cars fewer.
+      `
+    expect run_command("--exact -", input: study).stdout.ends_with("\n{ending}\n")
+  })
+}
+
+test "if every plan leaves cars out, those that leave out the fewest compete" with scenarios {
+  with_tool(() => {
+    study = study_of([
+      plan_of("trial", ["2"]),
+      plan_of("six at once", ["6"]),
+      plan_of("two then four", ["2", "4"]),
+    ])
+
+    expect verdict_on(study) == [
+      `Mildest worst case: plan "two then four"`,
+      "  This plan never updates 4 cars.",
+      `  Plan "trial" is passed over: it updates 4 cars fewer.`,
+    ]
+  })
+}
+
+test "a plan that's passed over isn't named in a tie" with scenarios {
+  with_tool(() => {
+    old_cars = `"rest", "builds": ["old"]`
+    study = study_of([
+      plan_of("old only", [old_cars]),
+      plan_of("old first", [old_cars, `"rest"`]),
+      plan_of("patient", [old_cars, `"rest"`], halt_at: 2),
+    ])
+
+    expect verdict_on(study) == [
+      `Mildest worst case: plan "patient"`,
+      `  It ties with "old first", and is no likelier to halt needlessly.`,
+      `  Plan "old only" is passed over: it updates 6 cars fewer.`,
+    ]
+  })
+}
+
 test "a tie is named" with scenarios {
   with_tool(() => {
     too_late = small_study.replace(`"days": 1`, `"days": 99`)
