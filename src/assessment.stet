@@ -1,14 +1,16 @@
 // Runs every plan against every scenario, and finds the plan with the mildest worst case.
 
 import parallel
-import ./fleet { BuildNames }
+import ./fleet { BuildNames, Cars }
 import ./fraction { Fraction }
 import ./plan { Plan }
 import ./rollout { Outcome, follow }
 import ./study { Study }
 
-// `by_fault` is in the order of the study's faults.
-pub data Assessment { without_fault: Outcome, by_fault: List<Outcome> } where by_fault.size > 0
+// `cars_updated` is for a rollout that never halts. `by_fault` is in the order of the study's
+// faults.
+pub data Assessment { cars_updated: Cars, without_fault: Outcome, by_fault: List<Outcome> }
+  where by_fault.size > 0
 
 // Returns an assessment for each of the study's plans, in order.
 pub fn assess(study: Study) -> List<Assessment> {
@@ -21,6 +23,7 @@ pub fn assess(study: Study) -> List<Assessment> {
 }
 
 fn assess_plan(plan: Plan, study: Study) -> Assessment {
+  claim result.cars_updated == plan.waves.sum(wave => wave.cars)
   claim if follow(plan, BuildNames(), study.reporting) returns outcome {
     identical(result.without_fault, outcome)
   }
@@ -38,7 +41,7 @@ fn assess_plan(plan: Plan, study: Study) -> Assessment {
     () => parallel.map(study.faults, fault => follow(plan, fault.builds, fault.reporting)),
   )
 
-  Assessment { without_fault, by_fault }
+  Assessment { cars_updated: plan.cars_updated(), without_fault, by_fault }
 }
 
 pub fn Assessment.needless_halt(self) -> Fraction {
@@ -79,6 +82,10 @@ pub fn Assessment.worst_case(self) -> Fraction {
 pub fn mildest(assessments: [Assessment]) -> Size {
   require assessments.size > 0
   claim result < assessments.size
+
+  // No plan wins by leaving out cars that another would update.
+  claim every other in assessments { other.cars_updated <= assessments[result].cars_updated }
+
   claim every other in assessments {
     assessments[result].worst_case().is_at_most(other.worst_case())
   }

@@ -10,12 +10,14 @@ test "assesses each plan against each fault" {
   expect reached == [["37/25", "57/25"], ["81/50", "9/4"]]
   expect assessments.map(each => each.needless_halt().exact_text()) == ["1/10", "19/100"]
   expect assessments.map(each => each.worst_fault()) == [1, 1]
+  expect assessments.map(each => each.cars_updated) == [5, 5]
   expect mildest(assessments) == 1
 }
 
 fn made_up(reached: [Int], needless_percent: Int) -> Assessment {
   endings = Endings([Fraction.of(1), Fraction.of(100 - needless_percent, 100)])
   Assessment {
+    cars_updated: 10,
     without_fault: Outcome { endings, affected_reached: Fraction.of(0) },
     by_fault: reached.map(cars => Outcome { endings, affected_reached: Fraction.of(cars) }),
   }

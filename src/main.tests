@@ -203,6 +203,32 @@ test "a plan that's passed over isn't named in a tie" with scenarios {
   })
 }
 
+type Small = Int where 1 <= it <= 3
+
+// A plan of two waves. Its sizes are few, so that plans often update equally many cars, or tie.
+data Sketch { first: Small, second: Small, halt_at: Small }
+
+test "plans that update fewer cars add their own lines to the verdict, and change no other" (
+  sketches: [Sketch; 5],
+) with scenarios {
+  most = sketches.map(sketch => sketch.first + sketch.second).max() else panic("there are five")
+  var all = List<Text>(), fullest = List<Text>(), added_lines = List<Text>()
+  for at, sketch in sketches {
+    plan = plan_of("p{at}", ["{sketch.first}", "{sketch.second}"], sketch.halt_at)
+    all.push(plan)
+    fewer = (most - sketch.first - sketch.second).with_noun("car", "cars")
+    if sketch.first + sketch.second == most {
+      fullest.push(plan)
+    } else {
+      added_lines.push("  Plan \"p{at}\" is passed over: it updates {fewer} fewer.")
+    }
+  }
+
+  with_tool(() => {
+    expect verdict_on(study_of(all)) == verdict_on(study_of(fullest)) + added_lines
+  })
+}
+
 test "a tie is named" with scenarios {
   with_tool(() => {
     too_late = small_study.replace(`"days": 1`, `"days": 99`)

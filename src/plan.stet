@@ -142,5 +142,8 @@ fn Plan.cars_left_in(self, builds: BuildNames) -> Int {
     - @waves.sum(wave => if builds.has_any(wave.builds) { wave.cars } else { 0 })
 }
 
+// Returns how many cars the plan updates if it never halts.
+pub fn Plan.cars_updated(self) -> Cars { @waves.sum(wave => wave.cars) }
+
 // Returns how many cars are still without the update when the plan finishes.
-pub fn Plan.cars_left_out(self) -> Cars { @fleet.cars() - @waves.sum(wave => wave.cars) }
+pub fn Plan.cars_left_out(self) -> Cars { @fleet.cars() - @cars_updated() }

@@ -90,8 +90,12 @@ def coverage_lines(fleet, waves):
     return [f"{early} can't reach:"] + late if late else [f"{early} can reach every build."]
 
 
+def updated(plan):
+    return sum(wave["cars"] for wave in plan["waves"])
+
+
 def left_out_lines(fleet, plan):
-    cars = sum(fleet.values()) - sum(wave["cars"] for wave in plan["waves"])
+    cars = sum(fleet.values()) - updated(plan)
     return [f"This plan never updates {counted(cars, 'car')}."] if cars else []
 
 
@@ -127,13 +131,23 @@ def report_lines(study):
     yield "plan worst fault cars reached needless halt"
     for worst, needless, at, fault in standings:
         yield f"{plans[at]['name']} {fault} {average(worst)} {percent(needless)}"
-    mildest, _, best, _ = min(standings)
+    most = max(map(updated, plans))
+    competitors = [each for each in standings if updated(plans[each[2]]) == most]
+    mildest, _, best, _ = min(competitors)
     yield f'Mildest worst case: plan "{plans[best]["name"]}"'
-    for worst, _, at, _ in standings:
+    for worst, _, at, _ in competitors:
         if at != best and worst == mildest:
             seen["a tie with an earlier plan" if at < best else "a tie with a later plan"] += 1
             yield f'It ties with "{plans[at]["name"]}", and is no likelier to halt needlessly.'
     yield from left_out_lines(fleet, plans[best])
+    for worst, _, at, _ in standings:
+        if fewer := most - updated(plans[at]):
+            seen["a milder plan is passed over"] += worst < mildest
+            seen["an equally mild plan is passed over"] += worst == mildest
+            cars = counted(fewer, "car")
+            yield f'Plan "{plans[at]["name"]}" is passed over: it updates {cars} fewer.'
+    seen["a competitor is less mild"] += max(competitors)[0] > mildest
+    seen["no plan is passed over"] += competitors == standings
 
 
 def some_of(builds):
@@ -153,6 +167,18 @@ def random_plan(name, fleet):
     return {"name": name, "halt_at_reports": rng.randint(1, 3), "waves": waves}
 
 
+def random_plans(fleet):
+    """Plans seldom update equally many cars by luck, so up to two more are drawn until they do."""
+    plans = [random_plan(name, fleet) for name in ["p", "q", "r"]]
+    most = max(map(updated, plans))
+    for name in ["s", "t"][:rng.randint(0, 2)]:
+        rival = random_plan(name, fleet)
+        while updated(rival) != most:
+            rival = random_plan(name, fleet)
+        plans.insert(rng.randint(0, len(plans)), rival)
+    return plans
+
+
 def random_study():
     fleet = {build: rng.randint(build == "a", 5) for build in "abcd"[:rng.randint(1, 4)]}
     shares = rng.choice([["1"], ["30%", "0.7"], ["1/6", "0", "5/6"]])
@@ -166,7 +192,7 @@ def random_study():
             "delays": [{"days": rng.randint(0, 4), "share": share} for share in shares],
         },
         "faults": faults,
-        "plans": [random_plan(name, fleet) for name in ["p", "q", "r"]],
+        "plans": random_plans(fleet),
     }
 
 
@@ -182,4 +208,4 @@ for _ in range(STUDIES):
 
 # The studies have to reach the rare lines, or the comparison would say nothing about them.
 print(dict(seen))
-assert len(+seen) == 6
+assert len(+seen) == 10
