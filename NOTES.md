@@ -1,9 +1,7 @@
 # Notes
 
 ## Open questions about the spec
-- **May a plan that leaves cars out be the mildest?** Here it may, and the report says how many it
-  never updates. So a plan that updates one car and stops beats nearly any that finishes. The
-  alternative is to refuse such a plan, or to show it but never recommend it.
+None.
 
 ## Rules that must always hold
 1. No car is updated twice.
@@ -11,9 +9,12 @@
 3. The chances of halting at each wave and of finishing total exactly one.
 4. Every figure is exact until it's printed, and rounding never shows a risk as none or as certain.
 5. Every build that the early waves can't reach is named.
-6. No candidate plan has a milder worst case than the one that's recommended.
+6. No plan updates more cars than the recommended one, and none that updates as many has a milder
+   worst case.
 7. No wave is likelier to start than the one before it, and the first always starts.
 8. No more affected cars are reached than the fault affects, or than the plan updates.
+9. Every plan that's passed over is named in the verdict, and adding such a plan to a study never
+   changes the recommendation or its ties.
 
 ## Other rules that a user would notice
 - Figures stay exact fractions, with the limits on size that README.md gives. Answering larger
@@ -28,10 +29,11 @@
 - True and false reports have the same delays.
 - Waves have to be in order of their days, and may share a day. They don't have to grow.
 - A wave that asks for more cars than are waiting is refused, and so is a "rest" with none waiting.
-- A plan may leave cars out. It's still compared, and the report says how many it never updates.
+- A plan may leave cars out, and the report says how many it never updates. If it's passed over, it
+  keeps its section and its row under "Worst cases", and the exit code is still 0.
 - A build with no cars is allowed, and is named as one that no wave can reach.
-- If worst cases tie, the plan that's least likely to halt needlessly wins, and then the first
-  listed. The tie is named. If faults tie for a plan's worst, the first listed is named.
+- If competitors' worst cases tie, the plan that's least likely to halt needlessly wins, and then
+  the first listed. The tie is named. If faults tie for a plan's worst, the first listed is named.
 - Chances are rounded to 0.001% and cars to 0.01, so the rounded chances may not add up to 100%.
   Plans are compared on the exact figures.
 - An average is rounded to the nearest hundredth even when that equals all the affected cars, so

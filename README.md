@@ -19,6 +19,15 @@ and the average number of affected cars that get the update. It ends with a comp
 
     Mildest worst case: plan "everyone"
 
+Only the plans that update the most cars compete, counting those that each updates if it never
+halts, whichever builds they come from. That's usually the whole fleet, but a lone plan always wins.
+Any other plan is passed over, even if it's one car short, and is never recommended or named in a
+tie. The verdict ends with a line for each, in the study's order, that says how many fewer cars it
+updates than the recommended plan:
+
+    Mildest worst case: plan "everyone"
+      Plan "one car" is passed over: it updates 99,999 cars fewer.
+
 `--exact` adds each figure's fraction, which can have thousands of digits. The exit code is 1 for a
 mistake in the study, 2 for a bad command line or an unreadable file, and 3 if output was lost.
 
@@ -96,9 +105,9 @@ Proved, for every input on which the command doesn't panic or run out of memory:
   average to something that reads as 0 only if it's 0.
 - The builds that are found to be out of the early waves' reach are exactly those that no wave on
   the first day can draw from. Each comes with the first wave that can, if there is one.
-- Every plan is assessed against every fault. Given the figures, no plan has a milder worst case
-  than the one that's picked. A tie goes to the plan that's least likely to halt needlessly, and
-  then to the first.
+- Every plan is assessed against every fault. No plan updates more cars than the one that's picked,
+  and given the figures, none that updates as many has a milder worst case. A tie goes to the plan
+  that's least likely to halt needlessly, and then to the first.
 
 Checked on every run, so that the command panics before it prints a report that breaks them:
 - No wave is likelier to start than the one before it, so no halt has a negative chance.

@@ -77,8 +77,13 @@ pub fn Assessment.worst_case(self) -> Fraction {
   @by_fault[@worst_fault()].affected_reached
 }
 
-// Returns the index of the plan with the mildest worst case. A tie goes to the plan that's least
-// likely to halt needlessly, and then to the first.
+// Only plans that update equally many cars compete, so no others can tie.
+pub fn Assessment.ties_with(self, other: Assessment) -> Bool {
+  @cars_updated == other.cars_updated and @worst_case().compare(other.worst_case()) == 0
+}
+
+// Returns the index of the plan with the mildest worst case, of those that update the most cars. A
+// tie goes to the plan that's least likely to halt needlessly, and then to the first.
 pub fn mildest(assessments: [Assessment]) -> Size {
   require assessments.size > 0
   claim result < assessments.size
@@ -87,13 +92,19 @@ pub fn mildest(assessments: [Assessment]) -> Size {
   claim every other in assessments { other.cars_updated <= assessments[result].cars_updated }
 
   claim every other in assessments {
-    assessments[result].worst_case().is_at_most(other.worst_case())
+    if other.cars_updated == assessments[result].cars_updated {
+      assessments[result].worst_case().is_at_most(other.worst_case())
+    }
   }
 
-  // Whichever fault is real, the chosen plan does no worse than any other could.
+  // Whichever fault is real, the chosen plan does no worse than any competitor could.
   claim every other in assessments {
-    every outcome in assessments[result].by_fault {
-      any risked in other.by_fault { outcome.affected_reached.is_at_most(risked.affected_reached) }
+    if other.cars_updated == assessments[result].cars_updated {
+      every outcome in assessments[result].by_fault {
+        any risked in other.by_fault {
+          outcome.affected_reached.is_at_most(risked.affected_reached)
+        }
+      }
     }
   }
 
@@ -111,20 +122,30 @@ pub fn mildest(assessments: [Assessment]) -> Size {
 }
 
 // The figures that a plan is judged by.
-data Standing { worst_case: Fraction, needless_halt: Fraction }
+data Standing { cars_updated: Cars, worst_case: Fraction, needless_halt: Fraction }
 
 fn Assessment.standing(self) -> Standing {
+  claim result.cars_updated == @cars_updated
   claim result.worst_case == @worst_case() and result.needless_halt == @needless_halt()
 
-  Standing { worst_case: @worst_case(), needless_halt: @needless_halt() }
+  Standing {
+    cars_updated: @cars_updated,
+    worst_case: @worst_case(),
+    needless_halt: @needless_halt(),
+  }
 }
 
 spec fn Standing.is_as_good_as(self, other: Standing) -> Bool {
   opaque
 
-  claim if result { @worst_case.is_at_most(other.worst_case) }
+  claim if result { @cars_updated >= other.cars_updated }
+  claim if result and @cars_updated == other.cars_updated {
+    @worst_case.is_at_most(other.worst_case)
+  }
 
-  if other.worst_case.is_at_most(@worst_case) and @worst_case.is_at_most(other.worst_case) {
+  if @cars_updated != other.cars_updated {
+    @cars_updated > other.cars_updated
+  } else if other.worst_case.is_at_most(@worst_case) and @worst_case.is_at_most(other.worst_case) {
     @needless_halt.is_at_most(other.needless_halt)
   } else {
     @worst_case.is_at_most(other.worst_case)
@@ -142,6 +163,7 @@ fn Standing.beats(self, other: Standing) -> Bool {
   claim result == not other.is_as_good_as(self)
   claim if result { @is_as_good_as(other) }
 
+  if @cars_updated != other.cars_updated { return @cars_updated > other.cars_updated }
   order = @worst_case.compare(other.worst_case)
   order < 0 or (order == 0 and @needless_halt.compare(other.needless_halt) < 0)
 }

@@ -72,12 +72,13 @@ test "reports on a study from a file or standard input" with scenarios {
   })
 }
 
-test "a plan that wins by stopping short says so, and names the build it never reaches"
-    with scenarios {
+test "a plan that stops short says so, and names the build it never reaches" with scenarios {
   with_tool(() => {
     output = run_command("-", input: small_study.replace(`, {"day": 3, "cars": 3}`, "")).stdout
     expect output.contains("    old (2 cars): no wave can\n  This plan never updates 3 cars.\n")
-    expect output.ends_with("plan \"new first\"\n  This plan never updates 3 cars.\n")
+    expect output.ends_with(
+      "plan \"open\"\n  Plan \"new first\" is passed over: it updates 3 cars fewer.\n"
+    )
   })
 }
 

@@ -143,14 +143,24 @@ fn verdict_block(study: Study, assessments: [Assessment]) -> Text {
   best = mildest(assessments)
   var text = "Mildest worst case: plan \"{study.plans[best].name}\"\n"
   for at, other in assessments {
-    if at != best and other.worst_case().compare(assessments[best].worst_case()) == 0 {
+    if at != best and other.ties_with(assessments[best]) {
       text.add(
         "  It ties with \"{study.plans[at].name}\", and is no likelier to halt needlessly.\n"
       )
     }
   }
 
-  text + indented(left_out_line(study.plans[best]))
+  text.add(indented(left_out_line(study.plans[best])))
+  for at, other in assessments {
+    fewer = assessments[best].cars_updated - other.cars_updated
+    if fewer > 0 {
+      text.add(
+        "  Plan \"{study.plans[at].name}\" is passed over: it updates {cars_text(fewer)} fewer.\n"
+      )
+    }
+  }
+
+  text
 }
 
 fn cars_text(cars: Cars) -> Text {
