@@ -108,6 +108,10 @@ Proved, for every input on which the command doesn't panic or run out of memory:
 - Every plan is assessed against every fault. No plan updates more cars than the one that's picked,
   and given the figures, none that updates as many has a milder worst case. A tie goes to the plan
   that's least likely to halt needlessly, and then to the first.
+- Two plans tie exactly if they update as many cars and their worst cases are equal. Adding a plan
+  that updates fewer cars than another, anywhere in the list, changes neither the plan that's picked
+  nor those that tie with it. That the verdict names each tie, and each plan that's passed over, is
+  only tested.
 
 Checked on every run, so that the command panics before it prints a report that breaks them:
 - No wave is likelier to start than the one before it, so no halt has a negative chance.

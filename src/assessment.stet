@@ -79,6 +79,11 @@ pub fn Assessment.worst_case(self) -> Fraction {
 
 // Only plans that update equally many cars compete, so no others can tie.
 pub fn Assessment.ties_with(self, other: Assessment) -> Bool {
+  claim result
+    == (@cars_updated == other.cars_updated
+      and @worst_case().is_at_most(other.worst_case())
+      and other.worst_case().is_at_most(@worst_case()))
+
   @cars_updated == other.cars_updated and @worst_case().compare(other.worst_case()) == 0
 }
 
@@ -119,6 +124,44 @@ pub fn mildest(assessments: [Assessment]) -> Size {
   }
 
   first_best(assessments.map(assessment => assessment.standing()))
+}
+
+// Adding a plan that's passed over, anywhere in the list, changes neither the recommendation nor
+// its ties. `longer` is `shorter` with that plan put in at `added`.
+pub proof fn passed_over_plan_changes_nothing(
+  shorter: [Assessment],
+  longer: [Assessment],
+  added: Size,
+) {
+  require longer.size == shorter.size + 1, added <= shorter.size
+  require every at, each in shorter { identical(longer[moved(at, added)], each) }
+  require any other in shorter { longer[added].cars_updated < other.cars_updated }
+
+  claim mildest(longer) == moved(mildest(shorter), added)
+  claim not longer[added].ties_with(longer[mildest(longer)])
+  claim every at, each in shorter {
+    longer[moved(at, added)].ties_with(longer[mildest(longer)])
+      == each.ties_with(shorter[mildest(shorter)])
+  }
+
+  // Each list's choice is in the other too, and is as good as any there, so neither comes first.
+  if mildest(shorter) returns before and mildest(longer) returns after {
+    prove identical(longer[moved(before, added)], shorter[before])
+    prove after != added
+    back = if after < added { after } else { after - 1 }
+    prove identical(longer[moved(back, added)], shorter[back])
+    if shorter[before].standing() returns first and shorter[back].standing() returns second {
+      prove first.is_as_good_as(second)
+      prove second.is_as_good_as(first)
+      prove back >= before
+      prove moved(before, added) >= after
+    }
+  }
+}
+
+// Where the item at `at` is, once another has been put in at `added`.
+spec fn moved(at: Int, added: Int) -> Int {
+  if at < added { at } else { at + 1 }
 }
 
 // The figures that a plan is judged by.
