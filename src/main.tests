@@ -255,6 +255,21 @@ test "a mistake is reported with its place, and nothing is printed" with scenari
   })
 }
 
+test "a syntax error gives its line once" with scenarios {
+  with_tool(() => {
+    (source, complaint) = each(
+      (
+        "\{\n  \"fleet\": \{\"a\": 10}\n  \"plans\": []\n}\n",
+        "must be JSON, but has a syntax error at line 3, column 3",
+      ),
+      ("\{\n  \"fleet\": \{\n    \"a\": 10", "line 3: must be JSON, but ends too soon"),
+    )
+
+    expect run_command("-", input: source)
+      == CommandResult { exit_code: 1, stderr: "cars-reached: {complaint}\n" }
+  })
+}
+
 test "a plan that may take very long gets a warning, and still its figures" with scenarios {
   with_tool(() => {
     // Its threshold is out of reach, which keeps this test quick.
