@@ -270,6 +270,25 @@ test "a syntax error gives its line once" with scenarios {
   })
 }
 
+test "wherever and however the JSON is broken, the complaint gives that line, and just once" {
+  intruder = each("@", "\u{1}", "NaN", "-Infinity", "// note", none)  // None cuts the study off.
+  var broken = 0
+  for at in 0..small_study.size {
+    before = small_study[..at]
+    source = if intruder is some(text) { before + text + small_study[at..] } else { before }
+    _ = Study.parse(source) catch e {
+      // Most text that lands inside a string leaves the JSON whole.
+      if e.cause is not :not_json { continue }
+      broken += 1
+      mentions = "{complaint(e, source)}".split_text("line ").list()[1..]
+      lines = mentions.map(rest => rest[..rest.skip(0, ascii_set("0123456789"))].to_int())
+      expect lines == [before.count("\n") + 1]
+    }
+  }
+
+  expect broken > small_study.size / 2
+}
+
 test "a plan that may take very long gets a warning, and still its figures" with scenarios {
   with_tool(() => {
     // Its threshold is out of reach, which keeps this test quick.
