@@ -40,6 +40,7 @@ None.
   1.999 of 2 is shown as 2.00.
 - A chance in JSON is read from its digits, so 0.1 is exactly a tenth. Exponents (1e-3) are refused,
   and so is a number of over 5,000 digits.
+- A complaint about the JSON's syntax gives its line once, and no complaint gives it twice.
 - A wave's `builds` or a fault's `fault_chance` that's null counts as left out.
 - Unknown fields, repeated names, and names that are blank or have control characters are refused.
   That includes a build that's listed twice. Names that differ only by spaces at their ends, or in

@@ -25,6 +25,9 @@ fn complaint(mistake: json.Error, source: [u8]) -> LogLine {
   // The error's own text is for logs, and hides the names in that path.
   message = system.unquoted_line(mistake.public_message())
   offset = mistake.offset else return "cars-reached: {message}"
+
+  // The parser gives the line itself in some messages, but not on line 1 or if the text ends early.
+  if mistake.public_message().contains(" at line ") { return "cars-reached: {message}" }
   line_number = source.first_items(offset).count(byte => byte == '\n') + 1
   "cars-reached: line {line_number}: {message}"
 }

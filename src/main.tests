@@ -247,7 +247,7 @@ test "a mistake is reported with its place, and nothing is printed" with scenari
     }
 
     expect run_command("-", input: "\{\n\"fleet\": ,\n}").stderr
-      .starts_with("cars-reached: line 2: ")
+      == "cars-reached: must be JSON, but has a syntax error at line 2, column 10\n"
     expect run_command("-", input: [0xff]).exit_code == 1
     expect run_command("none")
       == CommandResult { exit_code: 2, stderr: "cars-reached: \"none\": no such file or folder\n" }
@@ -272,21 +272,25 @@ test "a syntax error gives its line once" with scenarios {
 
 test "wherever and however the JSON is broken, the complaint gives that line, and just once" {
   intruder = each("@", "\u{1}", "NaN", "-Infinity", "// note", none)  // None cuts the study off.
-  var broken = 0
   for at in 0..small_study.size {
     before = small_study[..at]
     source = if intruder is some(text) { before + text + small_study[at..] } else { before }
-    _ = Study.parse(source) catch e {
-      // Most text that lands inside a string leaves the JSON whole.
-      if e.cause is not :not_json { continue }
-      broken += 1
-      mentions = "{complaint(e, source)}".split_text("line ").list()[1..]
-      lines = mentions.map(rest => rest[..rest.skip(0, ascii_set("0123456789"))].to_int())
-      expect lines == [before.count("\n") + 1]
-    }
+
+    // Text that lands inside a string may leave the JSON whole.
+    is_in_string = before.count("\"") % 2 == 1
+    if is_in_string and json.find_error(source, false) is none { continue }
+    expect lines_named(source) == [before.count("\n") + 1]
+  }
+}
+
+// Returns the number after each "line" in the complaint about `source`.
+fn lines_named(source: Str) -> List<Int?> {
+  _ = Study.parse(source) catch e {
+    mentions = "{complaint(e, source)}".split_text("line ").list()[1..]
+    return mentions.map(rest => rest[..rest.skip(0, ascii_set("0123456789"))].to_int())
   }
 
-  expect broken > small_study.size / 2
+  []
 }
 
 test "a plan that may take very long gets a warning, and still its figures" with scenarios {
