@@ -219,6 +219,7 @@ fn first_best(standings: [Standing]) -> Size {
 
   var best = 0
   for at, candidate in standings {
+    // The order is transitive, so a plan that beats the best so far beats all that came before.
     invariant every earlier in standings[..at] { standings[best].is_as_good_as(earlier) }
 
     if candidate.beats(standings[best]) { best = at }
