@@ -6,19 +6,27 @@ None.
 ## Rules that must always hold
 1. No car is updated twice.
 2. A report influences only waves that start after it arrives.
-3. The chances of halting at each wave and of finishing total exactly one.
-4. Every figure is exact until it's printed, and rounding never shows a risk as none or as certain.
+3. Before rounding, no halt has a negative chance, and the chances of halting at each wave and of
+   finishing total exactly one.
+4. Without `--large`, every figure is exact until it's printed. With it, no printed figure is further
+   from the exact one than 0.51 of its last digit. Either way, no risk is shown as none or as certain.
 5. Every build that the early waves can't reach is named.
 6. No plan updates more cars than the recommended one, and none that updates as many has a milder
-   worst case.
+   worst case. With `--large`, that's the worst case as printed.
 7. No wave is likelier to start than the one before it, and the first always starts.
 8. No more affected cars are reached than the fault affects, or than the plan updates.
 9. Every plan that's passed over is named in the verdict, and adding such a plan to a study never
    changes the recommendation or its ties.
 
 ## Other rules that a user would notice
-- Figures stay exact fractions, with the limits on size that README.md gives. Answering larger
-  rollouts is a separate piece of work.
+- `--large` never samples or guesses, and a study always gives the same report. It answers every
+  study that's answered without it, and takes longer where it can't quickly be sure of a figure.
+- With `--large`, `0%`, `100%` and an average of `0` appear just where they do without it.
+- With `--large`, waves of 1%, 5%, 25% and the rest, two plans, three faults and a threshold of up to
+  1,000 take at most 10 s for 100,000 cars and a minute for a million, even if the first two waves
+  draw only from some builds.
+- Without `--large`, the warning about large waves and the notice after 10 s end with
+  "; try --large". With it, there's no warning, and the notice is just "still working".
 - A wave reaches only the builds that it draws from, and takes in all or none of each earlier wave's
   builds. Any other wave is refused.
 - The early waves are those on the plan's first day. Any chance of being drawn counts as reach. Each
@@ -35,7 +43,7 @@ None.
 - If competitors' worst cases tie, the plan that's least likely to halt needlessly wins, and then
   the first listed. The tie is named. If faults tie for a plan's worst, the first listed is named.
 - Chances are rounded to 0.001% and cars to 0.01, so the rounded chances may not add up to 100%.
-  Plans are compared on the exact figures.
+  Plans and faults are compared on the exact figures, or with `--large` on the printed ones.
 - An average is rounded to the nearest hundredth even when that equals all the affected cars, so
   1.999 of 2 is shown as 2.00.
 - A chance in JSON is read from its digits, so 0.1 is exactly a tenth. Exponents (1e-3) are refused,
