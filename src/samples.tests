@@ -1,6 +1,10 @@
 // Short ways to build the values that several modules' tests need.
 
+import random
 import ./fleet { Build, BuildNames, Cars, Fleet }
+import ./fraction { Fraction }
+import ./plan { Plan }
+import ./reporting { DelayShare, Delays, Reporting }
 
 // Returns a fleet whose builds are named a, b, c and so on.
 pub fn fleet_of(counts: [Cars]) -> Fleet {
@@ -15,6 +19,30 @@ pub fn fleet_of(counts: [Cars]) -> Fleet {
 // Turns "ac" into the builds a and c.
 pub fn builds_of(letters: Str) -> BuildNames {
   Set.of(letters.char_list().map(letter => "{letter}"))
+}
+
+pub data Scenario { plan: Plan, affected: BuildNames, reporting: Reporting }
+
+// Returns a rollout whose waves have up to `most_cars` each, and whose chances are multiples of
+// 1 / `steps`. Its builds often run out, and its waves are often in separate builds.
+pub fn random_scenario(edit rng: random.Rng, most_cars: Int, steps: Int) -> Scenario {
+  fleet = fleet_of(List.filled_by(4, _ => rng.below(2 * most_cars)))
+  var plan = Plan("random", 1 + rng.below(2 * most_cars), fleet), day = 0
+  for _ in 0..7 {
+    day += rng.below(3)
+    letters = ["a", "b", "ab", "ab", "cd", "cd", "abc", "abcd"][rng.below(8)]
+    plan.add_wave(day, builds_of(letters), :exactly(1 + rng.below(most_cars))) catch _ {}
+  }
+
+  plan.add_wave(day + rng.below(5), fleet.names(), :rest) catch _ {}
+  shares = List.filled_by(2, _ => DelayShare { days: rng.below(5), share: Fraction.of(1, 2) })
+  reporting = Reporting {
+    fault_chance: Fraction.of(rng.below(steps + 1), steps),
+    false_chance: Fraction.of(rng.below(steps + 1), steps),
+    delays: Delays(shares) catch _ { panic("two halves make one") },
+  }
+
+  Scenario { plan, affected: builds_of(["", "a", "ac", "ac", "bcd"][rng.below(5)]), reporting }
 }
 
 // A study that's small enough to work out by hand.
