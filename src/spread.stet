@@ -76,10 +76,10 @@ fn add_products(edit sums: [i128], factor: Weight, weights: [Weight]) {
   for at, weight in weights { sums[at] += i128(factor) * i128(weight) }
 }
 
-// Leaves out the counts at either end that have no weight.
-fn trimmed(first: Int, weights: [Weight]) -> Spread {
-  start = weights.find_where(weight => weight > 0) else return Spread { first: 0, weights: [] }
-  end = weights.find_last_where(weight => weight > 0) else panic("there's one at the start")
+// Leaves out the counts at either end whose weights are under `least`.
+pub fn trimmed(first: Int, weights: [Weight], least: Weight = 1) -> Spread {
+  start = weights.find_where(weight => weight >= least) else return Spread { first: 0, weights: [] }
+  end = weights.find_last_where(weight => weight >= least) else panic("there's one at the start")
   Spread { first: first + start, weights: copy weights[start..=end] }
 }
 
