@@ -34,6 +34,8 @@ pub fn Spread.one_car(odds: Odds) -> Spread {
 
 pub fn Spread.last(self) -> Int { @first + @weights.size - 1 }
 
+pub fn Spread.weight(self, count: Int) -> Weight { @weights.get(count - @first) else 0 }
+
 pub fn Spread.total(self) -> Weight { @weights.sum() }
 
 pub fn Spread.weight_below(self, limit: Int) -> Weight {

@@ -1,0 +1,183 @@
+// A group of cars that waves draw from without replacement, as in pool.stet, but with lower bounds
+// in place of exact weights. Only the outcomes that are likely enough to have a weight are kept, so
+// a wave costs far less than a step for each car.
+
+import parallel
+import ./fleet { Cars }
+import ./fraction { Fraction }
+import ./hits { hits }
+import ./last_draw { Draw }
+import ./plan { Positive }
+import ./reporting { Odds, WaveOdds }
+import ./spread { Part, Spread, Weight, certain, mixture, weight_of }
+
+// The chances that `affected` cars are left, with each number of reports from those that were
+// drawn.
+data Row { affected: Cars, reports: Spread }
+
+// The rows are in order of `affected`. The latest draw is `pending`, and isn't in the other fields
+// yet, so that the next can be made along with it.
+pub type BoundedPool { halt_at: Positive, size: Cars, rows: List<Row>, pending: Draw? = none }
+
+pub fn BoundedPool.new(halt_at: Positive, cars: Cars, affected: Cars) -> BoundedPool {
+  require affected <= cars
+
+  BoundedPool { halt_at, size: cars, rows: [Row { affected, reports: Spread.only(0) }] }
+}
+
+pub fn BoundedPool.draw(edit self, cars: Positive, odds: WaveOdds) {
+  require cars <= @size - (@pending?.cars else 0)
+
+  // Two draws at the same odds are as good as one.
+  if @pending is some(last) and last.odds == odds {
+    @pending = Draw { cars: last.cars + cars, odds }
+  } else {
+    @settle()
+    @pending = Draw { cars, odds }
+  }
+}
+
+fn BoundedPool.settle(edit self) {
+  last = @pending.take() else return
+  @rows =
+    after_draw(@rows, last, @halt_at, (row, least) => hits(@size, row.affected, last.cars, least))
+  @size -= last.cars
+}
+
+// A row, and the spread of the affected cars that a draw takes from it.
+data Start { row: Row, taken: Spread }
+
+// Returns the rows that `draw` leaves. `taken_from` gives the spread of the affected cars that it
+// takes from a row, down to a least weight.
+//
+// Adding the draw's reports to each row, for each number of affected cars, would take too long. So
+// the rows go in bands, and `slack` of the cars are dealt with first: a row that's `n` above its
+// band's bottom takes the reports of `n` affected cars and `slack - n` others. The rest of the draw
+// then depends only on the band and on the row that it leads to, so a band's rows can be mixed
+// before those reports are added. That needs every draw to have `slack` cars of each kind.
+fn after_draw(
+  rows: [Row],
+  draw: Draw,
+  halt_at: Positive,
+  taken_from: pure fn(Row, Weight) -> Spread,
+) -> List<Row> {
+  // A smaller weight would round to nothing when it's multiplied by the row's.
+  var starts =
+    parallel.map(rows, row => Start { row, taken: taken_from(row, certain / row.reports.total()) })
+  starts.retain(start => not start.taken.weights.is_empty())
+  fewest = starts.map(start => start.taken.first).min() else return []
+  most = starts.map(start => start.taken.last()).max() else return []
+  (bottom, top) = (starts[0].row.affected, starts[starts.size - 1].row.affected)
+  slack = min(top - bottom, min(fewest, draw.cars - most))
+
+  first_reports = reports_by_affected(draw.odds, slack, 0, slack, halt_at)
+  for edit start in starts {
+    above_bottom = (start.row.affected - bottom) % (slack + 1)
+    start.row.reports = start.row.reports.plus(first_reports[above_bottom], halt_at)
+  }
+
+  other_reports = reports_by_affected(draw.odds, draw.cars - slack, fewest - slack, most, halt_at)
+  bands = starts.chunks_by(start => (start.row.affected - bottom) / (slack + 1))
+  rows_from(max(bottom - most, 0), top - fewest, halt_at, left => {
+    var spreads = List<Spread>()
+    for band in bands {
+      band_bottom = band[0].row.affected - (band[0].row.affected - bottom) % (slack + 1)
+      others_taken = band_bottom - left
+      if not (fewest - slack <= others_taken <= most) { continue }
+      var parts = List<Part>()
+      for start in band {
+        weight = start.taken.weight(start.row.affected - left)
+        if weight > 0 {
+          parts.push(Part { weight, shift: 0, spread: start.row.reports })
+        }
+      }
+
+      spreads.push(
+        mixture(parts, halt_at).plus(other_reports[others_taken - (fewest - slack)], halt_at)
+      )
+    }
+
+    spreads
+  })
+}
+
+// Returns the reports from `cars` cars, for each number of them from `fewest` to `most` that may be
+// affected.
+fn reports_by_affected(
+  odds: WaveOdds,
+  cars: Cars,
+  fewest: Cars,
+  most: Cars,
+  halt_at: Positive,
+) -> List<Spread> {
+  affected = reports_by_cars(odds.affected, fewest, most, halt_at)
+  unaffected = reports_by_cars(odds.unaffected, cars - most, cars - fewest, halt_at)
+  parallel.filled_by(
+    affected.size,
+    at => affected[at].plus(unaffected[most - fewest - at], halt_at),
+  )
+}
+
+// Returns the reports from each number of like cars, from `fewest` to `most`.
+fn reports_by_cars(odds: Odds, fewest: Cars, most: Cars, halt_at: Positive) -> List<Spread> {
+  one_car = Spread.one_car(odds)
+  var spreads: List<Spread> = [one_car.repeated(fewest, halt_at)]
+  for at in 0..most - fewest { spreads.push(spreads[at].plus(one_car, halt_at)) }
+  spreads
+}
+
+// Makes a row for each number of affected cars from `bottom` to `top`, from the reports for each of
+// the separate ways to leave that many. It drops the rows that have no weight.
+fn rows_from(
+  bottom: Cars,
+  top: Cars,
+  halt_at: Positive,
+  ways_to_leave: pure fn(Cars) -> List<Spread>,
+) -> List<Row> {
+  var rows = parallel.filled_by(top - bottom + 1, at => {
+    ways = ways_to_leave(bottom + at)
+    var parts = List<Part>()
+    for spread in ways { parts.push(Part { weight: certain, shift: 0, spread }) }
+    Row { affected: bottom + at, reports: mixture(parts, halt_at) }
+  })
+
+  rows.retain(row => not row.reports.weights.is_empty())
+  rows
+}
+
+// Joins two pools that have no car in common.
+pub fn BoundedPool.joined(take self, take other: BoundedPool) -> BoundedPool {
+  @settle()
+  other.settle()
+  rows = joined_rows(@rows, other.rows, @halt_at)
+  BoundedPool { halt_at: @halt_at, size: @size + other.size, rows }
+}
+
+fn joined_rows(rows: [Row], others: [Row], halt_at: Positive) -> List<Row> {
+  if rows.is_empty() or others.is_empty() { return [] }
+  by_affected = Map.of(others, other => (other.affected, other.reports))
+  bottom = rows[0].affected + others[0].affected
+  top = rows[rows.size - 1].affected + others[others.size - 1].affected
+  rows_from(bottom, top, halt_at, left => rows.filter_map(row => {
+    row.reports.plus(try by_affected.get(left - row.affected), halt_at)
+  }))
+}
+
+// `reports` is for all the cars that have been drawn. `with_affected_pick` is too, but only for the
+// outcomes in which a car that's picked at random next is an affected one from this pool.
+pub data BoundedSummary { reports: Spread, with_affected_pick: Spread }
+
+// The pick is from `candidates` cars that include this pool's, or from elsewhere if that's none.
+pub fn BoundedPool.summary(take self, candidates: Positive?) -> BoundedSummary {
+  @settle()
+  var all = List<Part>(), picked = List<Part>()
+  for row in @rows {
+    all.push(Part { weight: certain, shift: 0, spread: row.reports })
+    if candidates is some(cars) {
+      weight = weight_of(Fraction.of(row.affected, cars))
+      picked.push(Part { weight, shift: 0, spread: row.reports })
+    }
+  }
+
+  BoundedSummary { reports: mixture(all, @halt_at), with_affected_pick: mixture(picked, @halt_at) }
+}
