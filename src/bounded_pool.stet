@@ -9,7 +9,7 @@ import ./hits { hits }
 import ./last_draw { Draw }
 import ./plan { Positive }
 import ./reporting { Odds, WaveOdds }
-import ./spread { Part, Spread, Weight, certain, mixture, weight_of }
+import ./spread { Part, Spread, Weight, certain, mixture, one_of, weight_of }
 
 // The chances that `affected` cars are left, with each number of reports from those that were
 // drawn.
@@ -135,18 +135,21 @@ fn rows_from(
   ways_to_leave: pure fn(Cars) -> List<Spread>,
 ) -> List<Row> {
   var rows = parallel.filled_by(top - bottom + 1, at => {
-    ways = ways_to_leave(bottom + at)
-    var parts = List<Part>()
-    for spread in ways { parts.push(Part { weight: certain, shift: 0, spread }) }
-    Row { affected: bottom + at, reports: mixture(parts, halt_at) }
+    Row { affected: bottom + at, reports: one_of(ways_to_leave(bottom + at), halt_at) }
   })
 
   rows.retain(row => not row.reports.weights.is_empty())
   rows
 }
 
-// Joins two pools that have no car in common.
-pub fn BoundedPool.joined(take self, take other: BoundedPool) -> BoundedPool {
+// Joins one or more pools that have no car in common.
+pub fn BoundedPool.all_of(take pools: List<BoundedPool>) -> BoundedPool {
+  var all = pools.remove(0)
+  for pool in take pools { all = all.joined(pool) }
+  all
+}
+
+fn BoundedPool.joined(take self, take other: BoundedPool) -> BoundedPool {
   @settle()
   other.settle()
   rows = joined_rows(@rows, other.rows, @halt_at)
@@ -180,4 +183,14 @@ pub fn BoundedPool.summary(take self, candidates: Positive?) -> BoundedSummary {
   }
 
   BoundedSummary { reports: mixture(all, @halt_at), with_affected_pick: mixture(picked, @halt_at) }
+}
+
+// Returns the summary of two pools that have no car in common.
+pub fn BoundedSummary.plus(self, other: BoundedSummary, halt_at: Positive) -> BoundedSummary {
+  picked_here = @with_affected_pick.plus(other.reports, halt_at)
+  picked_there = @reports.plus(other.with_affected_pick, halt_at)
+  BoundedSummary {
+    reports: @reports.plus(other.reports, halt_at),
+    with_affected_pick: one_of([picked_here, picked_there], halt_at),
+  }
 }

@@ -85,6 +85,13 @@ pub fn trimmed(first: Int, weights: [Weight], least: Weight = 1) -> Spread {
   Spread { first: first + start, weights: copy weights[start..=end] }
 }
 
+// Adds up the weights of outcomes that rule each other out.
+pub fn one_of(outcomes: [Spread], cap: Int) -> Spread {
+  var parts = List<Part>()
+  for spread in outcomes { parts.push(Part { weight: certain, shift: 0, spread }) }
+  mixture(parts, cap)
+}
+
 // Returns the spread of the sum of two independent counts.
 pub fn Spread.plus(self, other: Spread, cap: Int) -> Spread {
   var parts = List<Part>()
