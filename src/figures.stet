@@ -27,6 +27,23 @@ pub fn average_cars(cars: Fraction) -> Text {
   if hundredths.is_zero() { "<0.01" } else { with_point(hundredths, 2) }
 }
 
+// Returns one value for all the chances that `percent` prints alike, in the same order.
+pub fn chance_as_printed(chance: Chance) -> Chance {
+  if chance.is_zero() or chance.is_one() { return chance }
+  thousandths = rounded(chance, 100_000)
+  if thousandths.is_zero() { return Fraction.of(1, 1_000_000) }
+  if thousandths == nat(100_000) { return Fraction.of(999_999, 1_000_000) }
+  Fraction { numerator: thousandths, denominator: nat(100_000) }
+}
+
+// Returns one value for all the averages that `average_cars` prints alike, in the same order.
+pub fn cars_as_printed(cars: Fraction) -> Fraction {
+  if cars.is_zero() { return cars }
+  hundredths = rounded(cars, 100)
+  if hundredths.is_zero() { return Fraction.of(1, 1_000) }
+  Fraction { numerator: hundredths, denominator: nat(100) }
+}
+
 // It has no digit but 0, as in "0%" or "0.00".
 spec fn reads_as_none(text: [u8]) -> Bool {
   not any letter in text { '1' <= letter <= '9' }

@@ -34,3 +34,27 @@ test "the digits that are printed are those of the rounded figure" (above: u32, 
       == "{thousandths / 1000}.{(thousandths % 1000).zero_pad(3)}%"
   }
 }
+
+// `rising` is in order, and goes past each place where the printed form changes.
+fn check_as_printed(
+  rising: [Fraction],
+  print: fn(Fraction) -> Text,
+  as_printed: fn(Fraction) -> Fraction,
+) {
+  for at, figure in rising {
+    expect print(as_printed(figure)) == print(figure)
+    for lower in rising[..at] {
+      expect as_printed(figure).compare(as_printed(lower)) == Int(print(figure) != print(lower))
+    }
+  }
+}
+
+test "figures are equal as printed just if they print alike, and otherwise keep their order" {
+  ends = List.filled_by(40, at => at) + List.filled_by(40, at => 1_999_961 + at)
+  check_as_printed(
+    ends.map(count => Fraction.of(count, 2_000_000)),
+    chance => percent(chance),
+    chance => chance_as_printed(chance),
+  )
+  check_as_printed(ends.map(count => Fraction.of(count, 2_000)), average_cars, cars_as_printed)
+}
