@@ -53,7 +53,7 @@ spec fn reads_as_none(text: [u8]) -> Bool {
 spec fn reads_as_certain(text: [u8]) -> Bool { text.starts_with("100") }
 
 // Returns the whole number that's nearest to `value` times `scale`. A half rounds up.
-fn rounded(value: Fraction, scale: Size) -> Nat {
+pub fn rounded(value: Fraction, scale: Size) -> Nat {
   spec error = result.value() * value.denominator.value() - value.numerator.value() * scale
   claim -value.denominator.value() < 2 * error <= value.denominator.value()
 
