@@ -1,47 +1,65 @@
 // Runs every plan against every scenario, and finds the plan with the mildest worst case.
 
 import parallel
+import ./estimate { estimate }
+import ./figures { chance_as_printed }
 import ./fleet { BuildNames, Cars }
 import ./fraction { Fraction }
 import ./plan { Plan }
+import ./reporting { Reporting }
 import ./rollout { Outcome, follow }
 import ./study { Study }
 
-// `cars_updated` is for a rollout that never halts. `by_fault` is in the order of the study's
-// faults.
-pub data Assessment { cars_updated: Cars, without_fault: Outcome, by_fault: List<Outcome> }
-  where by_fault.size > 0
+// How the figures are worked out. Those that come from bounds are compared as printed.
+pub type Method = fractions | bounds
 
-// Returns an assessment for each of the study's plans, in order.
-pub fn assess(study: Study) -> List<Assessment> {
-  claim result.size == study.plans.size
-  claim every at, plan in study.plans {
-    if assess_plan(plan, study) returns assessment { identical(result[at], assessment) }
+fn Method.outcome(self, plan: Plan, affected: BuildNames, reporting: Reporting) -> Outcome {
+  match self {
+    :fractions => follow(plan, affected, reporting)
+    :bounds => estimate(plan, affected, reporting)
   }
-
-  parallel.map(study.plans, plan => assess_plan(plan, study))
 }
 
-fn assess_plan(plan: Plan, study: Study) -> Assessment {
+// `cars_updated` is for a rollout that never halts. `by_fault` is in the order of the study's
+// faults.
+pub data Assessment {
+  method: Method,
+  cars_updated: Cars,
+  without_fault: Outcome,
+  by_fault: List<Outcome>,
+} where by_fault.size > 0
+
+// Returns an assessment for each of the study's plans, in order.
+pub fn assess(study: Study, method: Method) -> List<Assessment> {
+  claim result.size == study.plans.size
+  claim every at, plan in study.plans {
+    if assess_plan(plan, study, method) returns assessment { identical(result[at], assessment) }
+  }
+
+  parallel.map(study.plans, plan => assess_plan(plan, study, method))
+}
+
+fn assess_plan(plan: Plan, study: Study, method: Method) -> Assessment {
+  claim result.method == method
   claim result.cars_updated == plan.waves.sum(wave => wave.cars)
-  claim if follow(plan, BuildNames(), study.reporting) returns outcome {
+  claim if method.outcome(plan, BuildNames(), study.reporting) returns outcome {
     identical(result.without_fault, outcome)
   }
 
   // No fault is left out, and each has its own builds and odds.
   claim result.by_fault.size == study.faults.size
   claim every at, fault in study.faults {
-    if follow(plan, fault.builds, fault.reporting) returns outcome {
+    if method.outcome(plan, fault.builds, fault.reporting) returns outcome {
       identical(result.by_fault[at], outcome)
     }
   }
 
   (without_fault, by_fault) = parallel.both_complete(
-    () => follow(plan, BuildNames(), study.reporting),
-    () => parallel.map(study.faults, fault => follow(plan, fault.builds, fault.reporting)),
+    () => method.outcome(plan, BuildNames(), study.reporting),
+    () => parallel.map(study.faults, fault => method.outcome(plan, fault.builds, fault.reporting)),
   )
 
-  Assessment { cars_updated: plan.cars_updated(), without_fault, by_fault }
+  Assessment { method, cars_updated: plan.cars_updated(), without_fault, by_fault }
 }
 
 pub fn Assessment.needless_halt(self) -> Fraction {
@@ -49,6 +67,15 @@ pub fn Assessment.needless_halt(self) -> Fraction {
   claim if @without_fault.endings.finish() returns finish { Fraction.of(1).is_sum(result, finish) }
 
   @without_fault.endings.any_halt()
+}
+
+// Returns the chance of a needless halt that plans are compared on. An average needs no such step,
+// since one that comes from bounds is already as printed.
+fn Assessment.compared_halt(self) -> Fraction {
+  match @method {
+    :fractions => @needless_halt()
+    :bounds => chance_as_printed(@needless_halt())
+  }
 }
 
 // Returns the index of the first fault that reaches the most affected cars.
@@ -169,12 +196,12 @@ data Standing { cars_updated: Cars, worst_case: Fraction, needless_halt: Fractio
 
 fn Assessment.standing(self) -> Standing {
   claim result.cars_updated == @cars_updated
-  claim result.worst_case == @worst_case() and result.needless_halt == @needless_halt()
+  claim result.worst_case == @worst_case() and result.needless_halt == @compared_halt()
 
   Standing {
     cars_updated: @cars_updated,
     worst_case: @worst_case(),
-    needless_halt: @needless_halt(),
+    needless_halt: @compared_halt(),
   }
 }
 

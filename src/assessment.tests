@@ -2,7 +2,7 @@ import ./endings { Endings }
 import ./samples { small_study }
 
 test "assesses each plan against each fault" {
-  assessments = assess(Study.parse(small_study))
+  assessments = assess(Study.parse(small_study), :fractions)
   reached =
     assessments.map(each => each.by_fault.map(outcome => outcome.affected_reached.exact_text()))
 
@@ -17,6 +17,7 @@ test "assesses each plan against each fault" {
 fn made_up(reached: [Int], needless_percent: Int) -> Assessment {
   endings = Endings([Fraction.of(1), Fraction.of(100 - needless_percent, 100)])
   Assessment {
+    method: :fractions,
     cars_updated: 10,
     without_fault: Outcome { endings, affected_reached: Fraction.of(0) },
     by_fault: reached.map(cars => Outcome { endings, affected_reached: Fraction.of(cars) }),
@@ -33,4 +34,15 @@ test "a tie goes to fewer needless halts, and then to the first plan" {
 
 test "of the faults that tie for worst, the first is named" {
   expect made_up([3, 7, 7, 1], 0).worst_fault() == 1
+}
+
+test "needless halts that print alike are equal only if they come from bounds" {
+  (method, best) = each((Method.fractions, 1), (Method.bounds, 0))
+  plans = [4, 1].map(in_a_million => {
+    endings = Endings([Fraction.of(1), Fraction.of(1_000_000 - in_a_million, 1_000_000)])
+    without_fault = Outcome { endings, affected_reached: Fraction.of(0) }
+    Assessment { ..made_up([5], 0), method, without_fault }
+  })
+
+  expect mildest(plans) == best
 }

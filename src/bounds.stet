@@ -100,7 +100,7 @@ fn untouched_pool(plan: Plan, source: Source, affected: BuildNames) -> BoundedPo
 
 // Returns a wave's `starts` and `reaches`. `share` is what the second would be if nothing halted.
 fn combine(
-  pools: Map<Size, BoundedPool>,
+  take pools: Map<Size, BoundedPool>,
   plan: Plan,
   source: Source,
   affected: BuildNames,
@@ -108,7 +108,7 @@ fn combine(
 ) -> (Bounds, Bounds) {
   halt_at = plan.halt_at_reports
   var all = untouched_pool(plan, source, affected).summary(source.waiting)
-  for wave, pool in pools {
+  for wave, pool in take pools {
     candidates = if source.left_by.has(wave) { source.waiting } else { none }
     all = all.plus(pool.summary(candidates), halt_at)
   }

@@ -1,4 +1,4 @@
-// cars-reached [--exact] STUDY
+// cars-reached [--exact | --large] STUDY
 
 import cli
 import cores
@@ -6,7 +6,7 @@ import io
 import json
 import system
 import tasks
-import ./assessment { assess }
+import ./assessment { Method, assess }
 import ./report { report }
 import ./rollout { may_be_slow }
 import ./study { Study }
@@ -16,7 +16,8 @@ import ./study { Study }
 data Options {
   study: cli.FileOrDash,
   exact: Bool,  // print each figure as an exact fraction too
-}
+  large: Bool,  // work from bounds, which is far quicker for large waves
+} where not (large and exact), "--large can't be used with --exact"
 
 Options is cli.Cli { study as "STUDY" }
 
@@ -57,6 +58,7 @@ fn main() -> u8 {
   }
 
   study = Study.parse(source) catch e { return io.report(1, complaint(e, source)) }
+  method: Method = if options.large { :bounds } else { :fractions }
   for plan in study.plans {
     if may_be_slow(plan) {
       Log.line(
@@ -65,7 +67,7 @@ fn main() -> u8 {
     }
   }
 
-  text = with_notice_if_slow(() => report(study, assess(study), options.exact))
+  text = with_notice_if_slow(() => report(study, assess(study, method), method, options.exact))
   io.write_stdout(text) catch e { return io.report(3, "cars-reached: output was lost: {e}") }
 
   0

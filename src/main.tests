@@ -384,3 +384,62 @@ test "wherever a mistake is, the complaint gives its whole path" with scenarios 
     expect slips.size == 86  // Two for each of 31 fields, and one each for 12 objects and 12 items.
   })
 }
+
+test "--large adds its line, and prints a small study's figures as they are without it"
+    with scenarios {
+  with_tool(() => {
+    usual = run_command("study.json").stdout
+    stdout =
+      usual.replace("builds\n", "builds\nFigures come from bounds, and are compared as printed.\n")
+    expect run_command("--large study.json") == CommandResult { stdout }
+  })
+}
+
+test "--large refuses --exact, and the same mistakes in a study" with scenarios {
+  with_tool(() => {
+    both = run_command(each("--large --exact study.json", "--exact study.json --large"))
+    stderr = "cars-reached: --large can't be used with --exact (see --help)\n"
+    expect both == CommandResult { exit_code: 2, stderr }
+
+    mistaken = small_study.replace(`"rest"`, "5")
+    expect run_command("--large -", input: mistaken) == run_command("-", input: mistaken)
+  })
+}
+
+test "--large compares faults and plans as printed" with scenarios {
+  with_tool(() => {
+    // Every average is 10.00 as printed, but the second fault's and the calm plan's are higher.
+    study = `
+      {
+        "fleet": {"a": 20, "b": 20},
+        "reporting": {"fault_chance": "99%", "false_chance": "1%", "delays": [{"days": 1, "share": 1}]},
+        "faults": [
+          {"name": "first", "builds": ["a"]},
+          {"name": "second", "builds": ["b"], "fault_chance": "98%"}
+        ],
+        "plans": [PLANS]
+      }
+      `.replace(
+      "PLANS",
+      [
+        plan_of("jumpy", ["20", `"rest"`]),
+        plan_of("calm", ["20", `"rest"`], halt_at: 3),
+        plan_of("trial", ["4"]),
+      ].join(", "),
+    )
+
+    ending = `
+      Worst cases
+        plan   worst fault  cars reached  needless halt
+        jumpy  first               10.00        18.209%
+        calm   first               10.00         0.100%
+        trial  first                2.00             0%
+
+      Mildest worst case: plan "calm"
+        It ties with "jumpy", and is no likelier to halt needlessly.
+        Plan "trial" is passed over: it updates 36 cars fewer.
+      `
+    expect run_command("--large -", input: study).stdout.ends_with("\n{ending}\n")
+    expect verdict_on(study)[0] == `Mildest worst case: plan "jumpy"`
+  })
+}

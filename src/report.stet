@@ -1,7 +1,7 @@
 // Writes the report: a section for each plan, and then their comparison.
 
 import unicode
-import ./assessment { Assessment, mildest }
+import ./assessment { Assessment, Method, mildest }
 import ./coverage { LateBuild, late_builds }
 import ./endings { Endings }
 import ./figures { average_cars, percent }
@@ -10,12 +10,21 @@ import ./fraction { Fraction }
 import ./plan { Plan, Wave }
 import ./study { Study }
 
-pub fn report(study: Study, assessments: [Assessment], shows_fractions: Bool) -> Text {
+pub fn report(
+  study: Study,
+  assessments: [Assessment],
+  method: Method,
+  shows_fractions: Bool,
+) -> Text {
   require assessments.size == study.plans.size
 
   var blocks: List<Text> = [
     "Fleet: {cars_text(study.fleet.cars())} in {study.fleet.builds.size.with_noun("build", "builds")}\n",
   ]
+
+  if method is :bounds {
+    blocks[0].add("Figures come from bounds, and are compared as printed.\n")
+  }
 
   for at, plan in study.plans {
     blocks.push(waves_block(plan))

@@ -27,9 +27,9 @@ pub fn Spread.only(count: Int) -> Spread { Spread { first: count, weights: [cert
 // The reports from one car.
 pub fn Spread.one_car(odds: Odds) -> Spread {
   denominator = odds.heard.add(odds.silent)
-  weights =
-    [odds.silent, odds.heard].map(numerator => weight_of(Fraction { numerator, denominator }))
-  Spread { first: 0, weights }
+  silent = weight_of(Fraction { numerator: odds.silent, denominator })
+  heard = weight_of(Fraction { numerator: odds.heard, denominator })
+  Spread { first: 0, weights: [silent, heard] }
 }
 
 pub fn Spread.last(self) -> Int { @first + @weights.size - 1 }
