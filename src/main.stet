@@ -35,15 +35,18 @@ fn complaint(mistake: json.Error, source: [u8]) -> LogLine {
 
 data Finished { text: Text }
 
+table slow_notice(method: Method) -> LogLine {
+  :fractions => "cars-reached: still working. Exact figures for this study may take very long; try --large"
+  :bounds    => "cars-reached: still working"
+}
+
 // Returns what `work` does, and tells the user if that's taking long. Too much bears on the time
 // for `may_be_slow` to foresee it all, so a second core watches the clock.
-fn with_notice_if_slow(work: concurrent fn() -> Text) -> Text {
+fn with_notice_if_slow(method: Method, work: concurrent fn() -> Text) -> Text {
   cores.each(2, core => {
     // Failing brings the text back, and cancels the other core's sleep.
     if core == 0 { fail Finished { text: work() } }
-    if tasks.sleep(10s) is :woke {
-      Log.line("cars-reached: still working. Exact figures for this study may take very long")
-    }
+    if tasks.sleep(10s) is :woke { Log.line(slow_notice(method)) }
   }) catch finished {
     return finished.text
   }
@@ -60,14 +63,15 @@ fn main() -> u8 {
   study = Study.parse(source) catch e { return io.report(1, complaint(e, source)) }
   method: Method = if options.large { :bounds } else { :fractions }
   for plan in study.plans {
-    if may_be_slow(plan) {
+    if method is :fractions and may_be_slow(plan) {
       Log.line(
-        "cars-reached: plan {plan.name} has large waves, so exact figures may take very long"
+        "cars-reached: plan {plan.name} has large waves, so exact figures may take very long; try --large"
       )
     }
   }
 
-  text = with_notice_if_slow(() => report(study, assess(study, method), method, options.exact))
+  text =
+    with_notice_if_slow(method, () => report(study, assess(study, method), method, options.exact))
   io.write_stdout(text) catch e { return io.report(3, "cars-reached: output was lost: {e}") }
 
   0

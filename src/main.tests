@@ -302,20 +302,30 @@ test "a plan that may take very long gets a warning, and still its figures" with
       .replace(`{"day": 0, "cars": 1}`, `{"day": 0, "cars": 2001}, {"day": 1, "cars": 1}`)
     result = run_command("-", input: large)
     expect result.stderr
-      == "cars-reached: plan open has large waves, so exact figures may take very long\n"
+      == "cars-reached: plan open has large waves, so exact figures may take very long; try --large\n"
     expect result.exit_code == 0 and result.stdout.contains("Mildest worst case")
+    expect run_command("--large -", input: large).stderr == ""
   })
 }
 
 test "work that takes over 10 s gets one notice, and no work's result is lost or held up" {
   (time, notices) = each((0s, 0), (9s, 0), (11s, 1), (2h, 1))
+  (method, notice) = each(
+    (
+      Method.fractions,
+      "cars-reached: still working. Exact figures for this study may take very long; try --large",
+    ),
+    (Method.bounds, "cars-reached: still working"),
+  )
+
   start = Clock.monotonic()
-  text = with_notice_if_slow(() => {
+  text = with_notice_if_slow(method, () => {
     _ = tasks.sleep(time)
     "the report"
   })
 
   expect text == "the report" and Log.line.calls.size == notices
+  for call in Log.line.calls { expect "{call.args.s}" == notice }
   expect Clock.monotonic() - start < time + 100ms
 }
 

@@ -2,7 +2,7 @@
 # Whatever makes a study slow, the program has to say so, or its user can't tell it from a hang.
 import json, os, select, subprocess, time
 
-NOTICE = b"cars-reached: still working. Exact figures for this study may take very long\n"
+NOTICE = b"cars-reached: still working. Exact figures for this study may take very long; try --large\n"
 PATIENCE = 40  # The notice is due after 10 s, and the rest is for a busy machine.
 
 
