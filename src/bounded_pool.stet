@@ -144,6 +144,8 @@ fn rows_from(
 
 // Joins one or more pools that have no car in common.
 pub fn BoundedPool.all_of(take pools: List<BoundedPool>) -> BoundedPool {
+  // A pool with one row is quick to add to any other, so those go last.
+  pools.sort_by(pool => pool.rows.size == 1)
   var all = pools.remove(0)
   for pool in take pools { all = all.joined(pool) }
   all
@@ -151,6 +153,20 @@ pub fn BoundedPool.all_of(take pools: List<BoundedPool>) -> BoundedPool {
 
 fn BoundedPool.joined(take self, take other: BoundedPool) -> BoundedPool {
   @settle()
+
+  // Joining takes a step for each pair of rows. So if the other pool's last draw starts from just
+  // one row, it's far quicker to make that draw after the join, still from that pool's cars.
+  if other.rows is [only] and other.pending is some(last) {
+    before = joined_rows(@rows, other.rows, @halt_at)
+    rows = after_draw(
+      before,
+      last,
+      @halt_at,
+      (_, least) => hits(other.size, only.affected, last.cars, least),
+    )
+    return BoundedPool { halt_at: @halt_at, size: @size + other.size - last.cars, rows }
+  }
+
   other.settle()
   rows = joined_rows(@rows, other.rows, @halt_at)
   BoundedPool { halt_at: @halt_at, size: @size + other.size, rows }
