@@ -1,8 +1,9 @@
 #!/usr/bin/env python3
-# Compares every word that the built program prints with a plain model's report, on seeded studies.
-# The model is written from SPEC.md and NOTES.md, and plays each rollout forward a car at a time.
+# Compares every word that the built program prints with a plain model's report, on seeded studies,
+# with --exact and with --large. The model is written from SPEC.md and NOTES.md, and plays each
+# rollout forward a car at a time.
 import json, os, random, subprocess
-from collections import Counter, defaultdict
+from collections import Counter, defaultdict, namedtuple
 from fractions import Fraction
 
 STUDIES = 300
@@ -50,6 +51,14 @@ def play(study, plan, fault):
     return halts, sum(histories.values()), reached
 
 
+def played(study, plan, fault, cache={}):
+    """Playing is slow, and both options' reports need the same figures."""
+    key = json.dumps([study, plan, fault])
+    if key not in cache:
+        cache[key] = play(study, plan, fault)
+    return cache[key]
+
+
 def rounded(value, places):
     whole, part = divmod(int(value * 10**places + Fraction(1, 2)), 10**places)
     return f"{whole}.{part:0{places}}"
@@ -70,10 +79,35 @@ def counted(count, noun):
     return f"{count} {noun}" + "s" * (count != 1)
 
 
-def ending_lines(halts, finishes):
+# A figure's rounded form, all that its line says of it, and the value that it's compared on.
+Figure = namedtuple("Figure", "rounded text compared")
+
+
+def exact_figure(value, write):
+    return Figure(write(value), f"{write(value)} exactly {value}", value)
+
+
+def large_figures(printed):
+    """Near halfway, either rounding is allowed, so there this follows the program's choice."""
+    labels = ("halts before", "finishes", "needless halt", "affected cars")
+    words = (line.split()[-1] for line in printed if line.startswith(labels))
+
+    def figure(value, write):
+        allowance, most = (Fraction(1, 10**7), 1) if write is percent else (Fraction(1, 10**4), 99)
+        allowed = [write(near) for near in (value - allowance, value + allowance)
+                   if 0 < value < most and 0 < near < most]
+        chosen = next(words)
+        word = chosen if chosen in allowed else write(value)
+        side = {"<": -1, ">": 1}.get(word[0], 0)
+        return Figure(word, word, (Fraction(word.strip("<>%")), side))
+
+    return figure
+
+
+def ending_lines(halts, finishes, figure):
     for number, halt in list(enumerate(halts, 1))[1:]:
-        yield f"halts before wave {number} {percent(halt)} exactly {halt}"
-    yield f"finishes {percent(finishes)} exactly {finishes}"
+        yield f"halts before wave {number} {figure(halt, percent).text}"
+    yield f"finishes {figure(finishes, percent).text}"
 
 
 def coverage_lines(fleet, waves):
@@ -99,9 +133,12 @@ def left_out_lines(fleet, plan):
     return [f"This plan never updates {counted(cars, 'car')}."] if cars else []
 
 
-def report_lines(study):
+def report_lines(study, figure):
     fleet, plans, standings = study["fleet"], study["plans"], []
     yield f"Fleet: {counted(sum(fleet.values()), 'car')} in {counted(len(fleet), 'build')}"
+    if figure is not exact_figure:
+        yield "Figures come from bounds, and are compared as printed."
+    rows = []
     for plan in plans:
         yield f'Plan "{plan["name"]}", which halts at {counted(plan["halt_at_reports"], "report")}'
         yield "wave day cars drawn from"
@@ -111,36 +148,36 @@ def report_lines(study):
             yield f"{number} {wave['day']} {wave['cars']} {audience}"
         yield from coverage_lines(fleet, plan["waves"]) + left_out_lines(fleet, plan)
 
-        halts, finishes, _ = play(study, plan, {})
-        needless = 1 - finishes
+        halts, finishes, _ = played(study, plan, {})
         yield "With no fault"
-        yield from ending_lines(halts, finishes)
-        yield f"needless halt {percent(needless)} exactly {needless}"
+        yield from ending_lines(halts, finishes, figure)
+        needless = figure(1 - finishes, percent)
+        yield f"needless halt {needless.text}"
         by_fault = {}
         for fault in study["faults"]:
-            halts, finishes, reached = play(study, plan, fault)
-            by_fault[fault["name"]] = reached
+            halts, finishes, reached = played(study, plan, fault)
             cars = counted(sum(fleet[build] for build in fault["builds"]), "car")
             yield f'With fault "{fault["name"]}", which affects {cars}'
-            yield from ending_lines(halts, finishes)
-            yield f"affected cars reached, on average {average(reached)} exactly {reached}"
-        standings.append((max(by_fault.values()), needless, len(standings),
-                          max(by_fault, key=by_fault.get)))
+            yield from ending_lines(halts, finishes, figure)
+            by_fault[fault["name"]] = figure(reached, average)
+            yield f"affected cars reached, on average {by_fault[fault['name']].text}"
+        name, worst = max(by_fault.items(), key=lambda entry: entry[1].compared)
+        standings.append((worst.compared, needless.compared, len(standings)))
+        rows.append(f"{plan['name']} {name} {worst.rounded} {needless.rounded}")
 
     yield "Worst cases"
     yield "plan worst fault cars reached needless halt"
-    for worst, needless, at, fault in standings:
-        yield f"{plans[at]['name']} {fault} {average(worst)} {percent(needless)}"
+    yield from rows
     most = max(map(updated, plans))
     competitors = [each for each in standings if updated(plans[each[2]]) == most]
-    mildest, _, best, _ = min(competitors)
+    mildest, _, best = min(competitors)
     yield f'Mildest worst case: plan "{plans[best]["name"]}"'
-    for worst, _, at, _ in competitors:
+    for worst, _, at in competitors:
         if at != best and worst == mildest:
             seen["a tie with an earlier plan" if at < best else "a tie with a later plan"] += 1
             yield f'It ties with "{plans[at]["name"]}", and is no likelier to halt needlessly.'
     yield from left_out_lines(fleet, plans[best])
-    for worst, _, at, _ in standings:
+    for worst, _, at in standings:
         if fewer := most - updated(plans[at]):
             seen["a milder plan is passed over"] += worst < mildest
             seen["an equally mild plan is passed over"] += worst == mildest
@@ -196,16 +233,26 @@ def random_study():
     }
 
 
-rng, seen = random.Random(1), Counter()
-for _ in range(STUDIES):
-    study = random_study()
-    output = subprocess.run([os.environ["PROGRAM"], "--exact", "-"], input=json.dumps(study),
+def check(study, option):
+    """Returns the report's last lines, which give the verdict."""
+    output = subprocess.run([os.environ["PROGRAM"], option, "-"], input=json.dumps(study),
                             capture_output=True, text=True, check=True).stdout
     printed = [" ".join(line.split()) for line in output.splitlines() if line.strip()]
-    expected = list(report_lines(study))
+    figure = exact_figure if option == "--exact" else large_figures(printed)
+    expected = list(report_lines(study, figure))
     assert printed == expected, "\n".join([json.dumps(study), output] + expected)
-    seen.update(bound for bound in ["<0.001%", ">99.999%", "<0.01 "] if bound in output)
+    seen.update(bound for bound in ["<0.001%", ">99.999%", "<0.01"] if bound in output.split())
+    return output.split("\n\n")[-1]
 
-# The studies have to reach the rare lines, or the comparison would say nothing about them.
-print(dict(seen))
-assert len(+seen) == 10
+
+rng, verdicts = random.Random(1), []
+studies = [random_study() for _ in range(STUDIES)]
+for option in ["--exact", "--large"]:
+    seen = Counter()
+    verdicts.append([check(study, option) for study in studies])
+
+    # The studies have to reach the rare lines, or the comparison would say nothing about them.
+    print(option, dict(seen))
+    assert len(+seen) == 10
+
+assert verdicts[0] != verdicts[1], "no verdict turned on comparing as printed"
