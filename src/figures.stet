@@ -2,7 +2,7 @@
 // certainty, is shown as a bound unless it's exactly that.
 
 import big { Nat }
-import ./fraction { Fraction, nat }
+import ./fraction { Fraction, nat, ratios_compare }
 import ./reporting { Chance }
 
 pub fn percent(chance: Chance) -> Text {
@@ -29,6 +29,12 @@ pub fn average_cars(cars: Fraction) -> Text {
 
 // Returns one value for all the chances that `percent` prints alike, in the same order.
 pub fn chance_as_printed(chance: Chance) -> Chance {
+  claim result.is_ratio(printed_millionths(chance), 1_000_000)
+  claim nearest(result, 100_000) == nearest(chance, 100_000)
+  claim result.is_ratio(0, 1) == chance.is_ratio(0, 1)
+  claim result.is_ratio(1, 1) == chance.is_ratio(1, 1)
+
+  proof chance.numerator.equals_by_value(chance.denominator)
   if chance.is_zero() or chance.is_one() { return chance }
   thousandths = rounded(chance, 100_000)
   if thousandths.is_zero() { return Fraction.of(1, 1_000_000) }
@@ -38,10 +44,49 @@ pub fn chance_as_printed(chance: Chance) -> Chance {
 
 // Returns one value for all the averages that `average_cars` prints alike, in the same order.
 pub fn cars_as_printed(cars: Fraction) -> Fraction {
+  claim nearest(result, 100) == nearest(cars, 100)
+  claim result.is_ratio(0, 1) == cars.is_ratio(0, 1)
+
   if cars.is_zero() { return cars }
   hundredths = rounded(cars, 100)
   if hundredths.is_zero() { return Fraction.of(1, 1_000) }
   Fraction { numerator: hundredths, denominator: nat(100) }
+}
+
+// As printed, 0 is below <0.01, which is below 0.01, and averages that round alike are equal.
+pub proof fn cars_compare_as_printed(one: Fraction, other: Fraction) {
+  claim cars_as_printed(one).is_at_most(cars_as_printed(other))
+    == (printed_rank(one, 100) <= printed_rank(other, 100))
+}
+
+// The same holds for chances, and >99.999% is below 100%.
+pub proof fn chances_compare_as_printed(one: Chance, other: Chance) {
+  claim chance_as_printed(one).is_at_most(chance_as_printed(other))
+    == (printed_rank(one, 100_000) + Int(one.is_ratio(1, 1))
+      <= printed_rank(other, 100_000) + Int(other.is_ratio(1, 1)))
+
+  if chance_as_printed(one) returns left and chance_as_printed(other) returns right {
+    ratios_compare(left, printed_millionths(one), right, printed_millionths(other), 1_000_000)
+    prove 0 <= nearest(one, 100_000) <= 100_000 and 0 <= nearest(other, 100_000) <= 100_000
+    prove if one.is_ratio(1, 1) { nearest(one, 100_000) == 100_000 }
+    prove if other.is_ratio(1, 1) { nearest(other, 100_000) == 100_000 }
+  }
+}
+
+spec fn printed_millionths(chance: Fraction) -> Int {
+  if chance.is_ratio(0, 1) { return 0 }
+  if chance.is_ratio(1, 1) { return 1_000_000 }
+  min(max(10 * nearest(chance, 100_000), 1), 999_999)
+}
+
+spec fn printed_rank(value: Fraction, scale: Int) -> Int {
+  if value.is_ratio(0, 1) { 0 } else { 1 + nearest(value, scale) }
+}
+
+// How many last digits `value` is printed as, if `scale` of them make one.
+pub spec fn nearest(value: Fraction, scale: Int) -> Int {
+  (2 * value.numerator.value() * scale + value.denominator.value())
+    / (2 * value.denominator.value())
 }
 
 // It has no digit but 0, as in "0%" or "0.00".
@@ -56,6 +101,7 @@ spec fn reads_as_certain(text: [u8]) -> Bool { text.starts_with("100") }
 pub fn rounded(value: Fraction, scale: Size) -> Nat {
   spec error = result.value() * value.denominator.value() - value.numerator.value() * scale
   claim -value.denominator.value() < 2 * error <= value.denominator.value()
+  claim result.value() == nearest(value, scale)
 
   doubled = value.numerator.mul(nat(2 * scale)).add(value.denominator)
   (doubled.div_rem(value.denominator.mul(nat(2))) else panic("a denominator isn't zero")).quotient

@@ -73,6 +73,17 @@ pub proof fn order_is_transitive(low: Fraction, middle: Fraction, high: Fraction
   claim if low.is_at_most(middle) and middle.is_at_most(high) { low.is_at_most(high) }
 }
 
+pub proof fn ratios_compare(
+  left: Fraction,
+  left_above: Int,
+  right: Fraction,
+  right_above: Int,
+  below: Int,
+) {
+  require left.is_ratio(left_above, below), right.is_ratio(right_above, below)
+  claim left.is_at_most(right) == (left_above <= right_above)
+}
+
 pub proof fn bounds_add_up(
   left: Fraction,
   left_most: Int,
