@@ -74,8 +74,21 @@ fn pools_before(
   affected: BuildNames,
   reporting: Reporting,
 ) -> Map<Size, BoundedPool> {
+  require at < plan.waves.size
+
+  // Each earlier wave is drawn once, in order, and a report counts exactly if it arrives before
+  // this wave's day.
+  claim BoundedPool.draw.calls.size == at
+  claim before BoundedPool.draw(_, cars, odds) {
+    BoundedPool.draw.calls.size < at
+      and cars == plan.waves[BoundedPool.draw.calls.size].cars
+      and reporting.gives(odds, plan.waves[BoundedPool.draw.calls.size].day, plan.waves[at].day)
+  }
+
   var pools = Map<Size, BoundedPool>()
   for drawn, earlier in plan.waves[..at] {
+    invariant BoundedPool.draw.calls.size == drawn
+
     var parts = List<BoundedPool>()
     for each in sources[drawn].left_by {
       parts.push(pools.swap_remove(each) else panic("one wave takes in each wave's leftovers"))

@@ -13,6 +13,8 @@ pub type Weight = Int where 0 <= it <= certain
 
 // Returns the chance's weight, rounded down.
 pub fn weight_of(chance: Fraction) -> Weight {
+  claim chance.is_between(result, result + 1, certain)
+
   scaled = chance.numerator.mul(nat(certain))
   division = scaled.div_rem(chance.denominator) else panic("a denominator isn't zero")
   Int(division.quotient.to_u64() else panic("a chance is at most one"))
