@@ -25,7 +25,7 @@ spec fn follow_from(starts: [Fraction], halts: [Nat], finishes: Nat, whole: Nat)
 }
 
 // The chance that the first `waves` waves all start.
-spec fn chance_after(starts: [Fraction], waves: Int) -> Fraction {
+pub spec fn chance_after(starts: [Fraction], waves: Int) -> Fraction {
   if 0 < waves <= starts.size { starts[waves - 1] } else { certain }
 }
 
@@ -46,6 +46,60 @@ proof fn weights_subtract(before: Fraction, after: Fraction, from: Int, to: Int,
   require before.is_ratio(from, whole), after.is_ratio(to, whole)
   claim is_drop(before, after, from - to, whole)
   claim if to <= from { after.is_at_most(before) }
+}
+
+// Limits on two waves' chances of starting, each over `below`, limit the halt between them.
+pub proof fn Endings.halt_is_between(
+  self,
+  wave: Size,
+  before: (Int, Int),
+  after: (Int, Int),
+  below: Int,
+) {
+  require wave < @starts.size, below > 0
+  require chance_after(@starts, wave).is_between(before.0, before.1, below)
+  require @starts[wave].is_between(after.0, after.1, below)
+  claim @halt_before(wave).is_between(before.0 - after.1, before.1 - after.0, below)
+
+  drop_is_between(
+    chance_after(@starts, wave),
+    @starts[wave],
+    @halts[wave].value(),
+    @whole.value(),
+    before,
+    after,
+    below,
+  )
+}
+
+proof fn drop_is_between(
+  from: Fraction,
+  to: Fraction,
+  weight: Int,
+  whole: Int,
+  before: (Int, Int),
+  after: (Int, Int),
+  below: Int,
+) {
+  require is_drop(from, to, weight, whole), whole > 0, below > 0
+  require from.is_between(before.0, before.1, below), to.is_between(after.0, after.1, below)
+  claim (before.0 - after.1) * whole <= weight * below <= (before.1 - after.0) * whole
+
+  spec both = from.denominator.value() * to.denominator.value()
+  spec drop = from.numerator.value() * to.denominator.value()
+    - to.numerator.value() * from.denominator.value()
+  prove weight * both == whole * drop
+  prove (before.0 - after.1) * both <= drop * below <= (before.1 - after.0) * both
+  prove (before.0 - after.1) * whole * both
+    <= weight * below * both
+    <= (before.1 - after.0) * whole * both
+}
+
+// Limits on the last wave's chance of starting are limits on finishing, and so on halting at all.
+pub proof fn Endings.finish_is_between(self, low: Int, high: Int, below: Int) {
+  require below > 0, chance_after(@starts, @starts.size).is_between(low, high, below)
+  claim @finish().is_between(low, high, below)
+  claim @any_halt().is_between(below - high, below - low, below)
 }
 
 // Takes the chance that each wave starts, and panics if that ever rises.

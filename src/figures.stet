@@ -89,6 +89,46 @@ pub spec fn nearest(value: Fraction, scale: Int) -> Int {
     / (2 * value.denominator.value())
 }
 
+// `figure` is printed within 0.51 of a last digit of `exact`.
+pub spec fn prints_close_to(figure: Fraction, exact: Fraction, scale: Int) -> Bool {
+  error = nearest(figure, scale) * exact.denominator.value() - exact.numerator.value() * scale
+  -51 * exact.denominator.value() <= 100 * error <= 51 * exact.denominator.value()
+}
+
+// That holds if limits on both are within a hundredth of a last digit of each other.
+pub proof fn close_figures_print_closely(
+  figure: Fraction,
+  exact: Fraction,
+  scale: Int,
+  low: Int,
+  high: Int,
+  below: Int,
+) {
+  require scale > 0, below > 0, 100 * scale * (high - low) <= below
+  require figure.is_between(low, high, below), exact.is_between(low, high, below)
+  claim prints_close_to(figure, exact, scale)
+
+  spec digits = nearest(figure, scale)
+  rounds_between(figure, scale, low, high, below)
+  prove 100 * scale * high - 51 * below <= 100 * digits * below <= 100 * scale * low + 51 * below
+  spec (above, whole) = (exact.numerator.value(), exact.denominator.value())
+  prove scale * low * whole <= scale * above * below <= scale * high * whole
+  prove -51 * whole * below <= 100 * (digits * whole - above * scale) * below <= 51 * whole * below
+}
+
+pub proof fn rounds_between(value: Fraction, scale: Int, low: Int, high: Int, below: Int) {
+  require scale > 0, below > 0, value.is_between(low, high, below)
+  claim 2 * scale * low - below < 2 * nearest(value, scale) * below <= 2 * scale * high + below
+
+  spec (above, whole) = (value.numerator.value(), value.denominator.value())
+  spec digits = nearest(value, scale)
+  prove 2 * scale * above - whole < 2 * digits * whole <= 2 * scale * above + whole
+  prove scale * low * whole <= scale * above * below <= scale * high * whole
+  prove (2 * scale * low - below) * whole
+    < 2 * digits * below * whole
+    <= (2 * scale * high + below) * whole
+}
+
 // It has no digit but 0, as in "0%" or "0.00".
 spec fn reads_as_none(text: [u8]) -> Bool {
   not any letter in text { '1' <= letter <= '9' }

@@ -64,6 +64,11 @@ pub spec fn Fraction.is_within(self, most: Int) -> Bool {
   @numerator.value() <= most * @denominator.value()
 }
 
+// The value is from `low` to `high`, each divided by `below`.
+pub spec fn Fraction.is_between(self, low: Int, high: Int, below: Int) -> Bool {
+  low * @denominator.value() <= @numerator.value() * below <= high * @denominator.value()
+}
+
 pub spec fn Fraction.is_at_most(self, other: Fraction) -> Bool {
   @numerator.value() * other.denominator.value() <= other.numerator.value() * @denominator.value()
 }
