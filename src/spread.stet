@@ -44,11 +44,39 @@ pub fn Spread.weight_below(self, limit: Int) -> Weight {
   @weights.first_items(max(limit - @first, 0)).sum()
 }
 
+spec fn Spread.weight_at(self, count: Int) -> Int { weight_in(@weights, count - @first) }
+
+spec fn weight_in(weights: [Weight], at: Int) -> Int {
+  claim result >= 0
+
+  if 0 <= at < weights.size { weights[at] } else { 0 }
+}
+
+spec fn given_to(count: Int, parts: [Part], cap: Int) -> Int {
+  claim result >= 0
+
+  parts.sum(part => part.weight * part.share_of(count, cap))
+}
+
+// The cap takes the weight of every higher count too.
+spec fn Part.share_of(self, count: Int, cap: Int) -> Int {
+  claim result >= 0
+
+  if count > cap { return 0 }
+  if count < cap { return @spread.weight_at(count - @shift) }
+  @spread.weights[min(max(cap - @shift - @spread.first, 0), @spread.weights.size)..].sum()
+}
+
 // With this `weight`, a count is `shift` more than one from `spread`.
 pub data Part { weight: Weight, shift: Int, spread: read Spread }
 
 // Returns the spread of a count that comes from one of `parts`, which rule each other out.
 pub fn mixture(parts: [Part], cap: Int) -> Spread {
+  // No count gets more weight than the parts give it.
+  claim every count: Int {
+    result.weight_at(count) * certain <= given_to(count, parts, cap)
+  }
+
   var first = cap, last = 0
   for part in parts {
     if part.spread.weights.is_empty() { continue }
@@ -58,7 +86,9 @@ pub fn mixture(parts: [Part], cap: Int) -> Spread {
 
   // The products are added exactly, and each sum is rounded just once.
   var sums = List.filled(max(min(last, cap) - first + 1, 0), i128(0))
-  for part in parts {
+  for done, part in parts {
+    invariant every at, sum in sums { 0 <= sum <= given_to(first + at, parts[..done], cap) }
+
     start = part.shift + part.spread.first
     weights = part.spread.weights[..]
     below_cap = weights.first_items(max(cap - start, 0))
@@ -76,12 +106,15 @@ pub fn mixture(parts: [Part], cap: Int) -> Spread {
 
 fn add_products(edit sums: [i128], factor: Weight, weights: [Weight]) {
   require sums.size == weights.size
+  claim every at, sum in sums { sum == (old sums)[at] + factor * weights[at] }
 
   for at, weight in weights { sums[at] += i128(factor) * i128(weight) }
 }
 
 // Leaves out the counts at either end whose weights are under `least`.
 pub fn trimmed(first: Int, weights: [Weight], least: Weight = 1) -> Spread {
+  claim every count: Int { result.weight_at(count) <= weight_in(weights, count - first) }
+
   start = weights.find_where(weight => weight >= least) else return Spread { first: 0, weights: [] }
   end = weights.find_last_where(weight => weight >= least) else panic("there's one at the start")
   Spread { first: first + start, weights: copy weights[start..=end] }
