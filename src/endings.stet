@@ -89,7 +89,6 @@ proof fn drop_is_between(
   spec drop = from.numerator.value() * to.denominator.value()
     - to.numerator.value() * from.denominator.value()
   prove weight * both == whole * drop
-  prove (before.0 - after.1) * both <= drop * below <= (before.1 - after.0) * both
   prove (before.0 - after.1) * whole * both
     <= weight * below * both
     <= (before.1 - after.0) * whole * both

@@ -69,7 +69,6 @@ pub proof fn chances_compare_as_printed(one: Chance, other: Chance) {
     ratios_compare(left, printed_millionths(one), right, printed_millionths(other), 1_000_000)
     prove 0 <= nearest(one, 100_000) <= 100_000 and 0 <= nearest(other, 100_000) <= 100_000
     prove if one.is_ratio(1, 1) { nearest(one, 100_000) == 100_000 }
-    prove if other.is_ratio(1, 1) { nearest(other, 100_000) == 100_000 }
   }
 }
 
@@ -108,25 +107,12 @@ pub proof fn close_figures_print_closely(
   require figure.is_between(low, high, below), exact.is_between(low, high, below)
   claim prints_close_to(figure, exact, scale)
 
-  spec digits = nearest(figure, scale)
   rounds_between(figure, scale, low, high, below)
-  prove 100 * scale * high - 51 * below <= 100 * digits * below <= 100 * scale * low + 51 * below
-  spec (above, whole) = (exact.numerator.value(), exact.denominator.value())
-  prove scale * low * whole <= scale * above * below <= scale * high * whole
-  prove -51 * whole * below <= 100 * (digits * whole - above * scale) * below <= 51 * whole * below
 }
 
 pub proof fn rounds_between(value: Fraction, scale: Int, low: Int, high: Int, below: Int) {
   require scale > 0, below > 0, value.is_between(low, high, below)
   claim 2 * scale * low - below < 2 * nearest(value, scale) * below <= 2 * scale * high + below
-
-  spec (above, whole) = (value.numerator.value(), value.denominator.value())
-  spec digits = nearest(value, scale)
-  prove 2 * scale * above - whole < 2 * digits * whole <= 2 * scale * above + whole
-  prove scale * low * whole <= scale * above * below <= scale * high * whole
-  prove (2 * scale * low - below) * whole
-    < 2 * digits * below * whole
-    <= (2 * scale * high + below) * whole
 }
 
 // It has no digit but 0, as in "0%" or "0.00".

@@ -154,11 +154,10 @@ proof fn sure_average_prints_closely(average: Fraction, exact: Fraction, low: In
   require is_sure_average(average, low, high), exact.is_between(low, high, certain)
   claim prints_close_to(average, exact, 100)
 
-  prove low <= high
-
   if 10_000 * (high - low) <= certain {
     close_figures_print_closely(average, exact, 100, low, high, certain)
   } else {
+    // The exact average is between two that round alike, so it rounds the same way.
     rounds_between(exact, 100, low, high, certain)
     prove nearest(exact, 100) == nearest(average, 100)
   }
