@@ -2,11 +2,12 @@
 
 Works out how many cars a faulty update would reach before a staged rollout halts, when the fault
 affects only some builds and reports arrive late. It draws waves without replacement, in exact
-fractions, with no sampling.
+fractions, or with `--large` from guaranteed bounds. It never samples.
 
     stet build -o tmp/cars-reached
     tmp/cars-reached examples/spring-release.json
     tmp/cars-reached --exact - < examples/spring-release.json
+    tmp/cars-reached --large test/large_cases/newest-first.json
 
 For each plan, it prints the builds that the early waves can't reach, and the chance of a needless
 halt. For each suspected fault, it prints the chances of halting before each wave and of finishing,
@@ -30,6 +31,27 @@ updates than the recommended plan:
 
 `--exact` adds each figure's fraction, which can have thousands of digits. The exit code is 1 for a
 mistake in the study, 2 for a bad command line or an unreadable file, and 3 if output was lost.
+
+## Large rollouts
+
+`--large` answers rollouts that are staged by shares of the fleet, where exact fractions would take
+too long. It can't be used with `--exact`. The report is the same, with one more line at the top:
+
+    Figures come from bounds, and are compared as printed.
+
+- **Figures** are printed as the exact ones would be. But if an exact figure is within a hundredth of
+  a last digit of halfway between two printed values, either may be shown. `0%`, `100%` and an
+  average of `0` appear just where they do without the option.
+- **Faults and plans are compared as printed,** where `0` is below `<0.01`, which is below `0.01`,
+  and likewise for chances at both ends. A plan's worst fault is the first whose average prints
+  highest. Competitors whose worst cases print the same tie, and the one whose needless halt prints
+  lowest wins, and then the first listed.
+
+It keeps a lower bound on the chance of each outcome, as a whole number that's only ever rounded
+down, and drops the outcomes that round to nothing. An upper bound is what's left by the lower bound
+on the opposite outcome. For a million cars, the two are about 0.000001 cars apart. Whether a halt can
+happen at all is decided by counting cars. If a scenario's bounds can't settle a figure, that
+scenario is worked out in exact fractions.
 
 ## The study
 
@@ -66,6 +88,8 @@ mistake in the study, 2 for a bad command line or an unreadable file, and 3 if o
 
 ## How long it takes
 
+### Without `--large`
+
 Exact fractions grow with every car that's drawn. The fleet's size and the last wave's hardly
 matter, but the earlier waves' do. The time also grows with the number of waves, plans and faults,
 with `halt_at_reports` and with the digits of the chances. These are for a million cars, waves from
@@ -83,10 +107,40 @@ brings together can cost far more: two of 500 cars, then 2,000 and then the rest
 
 The command warns on standard error, as it starts, if a plan has over 20,000 cars before its last
 wave, or over 2,000 before its last two. Any study that's still running after 10 s says so there.
+Both messages suggest `--large`.
+
+### With `--large`
+
+These are for two plans and three faults, with a halt at about 1,000 reports. Each fault affects half
+the fleet, and the reports only just reach the threshold, which is the slowest kind of study that was
+found. Each time is by the clock on four shared cores, and then in total over the cores.
+
+| Waves before the rest | 100,000 cars | A million cars |
+|-|-:|-:|
+| 1%, 5%, 25% | 1.6 s (2.5 s) | 8 s (13 s) |
+| The same, with the first two from the newer builds | 1.6 s (2.5 s) | 7 s (12 s) |
+| The same, with the first two in separate builds | 1.8 s (2.5 s) | 7 s (12 s) |
+| 1%, 2%, 4%, 8%, 16%, 32% | 4 s (7 s) | 19 s (39 s) |
+| 5% a day for 19 days | 13 s (25 s) | 60 s (170 s) |
+| Three separate trials of 1%, then 5%, 25% | 2 s (4 s) | 9 s (21 s) |
+| Two separate trials of 0.5% and 2.5% each, then 25% | 9 s (20 s) | 56 s (180 s) |
+| 1%, 5%, 25%, with a halt at 10,000 reports | 6 s (11 s) | 22 s (64 s) |
+
+A million cars took up to 650 MB. Lower thresholds and rarer faults are far quicker: each study in
+test/large_cases takes 0.3 s or less. What still takes long:
+- Many large waves, or thresholds far above 1,000.
+- Separate trials that each have several large waves, and both affected and unaffected cars, if a
+  wave before the last brings them together.
+- Larger fleets. The second row takes 35 s and 2 GB for ten million cars. Beyond that, the bounds on
+  an average can be more than 0.0001 apart. If they then round differently, it takes exact fractions,
+  and so as long as it would without the option.
+
+There's no warning about large waves. After 10 s, the command just says that it's still working.
 
 ## What's proved, and what's tested
 
-Proved, for every input on which the command doesn't panic or run out of memory:
+Proved, for every input on which the command doesn't panic or run out of memory. What's said here of
+draws and chances is about exact fractions, and the next section covers `--large`.
 - A plan takes a wave only if enough of its builds' cars are still waiting, however the earlier
   draws fell. So no plan needs to update a car twice. It keeps each wave just as it was given.
 - To work out a wave's chance of starting, one draw is asked for from each earlier wave. Each has
@@ -125,5 +179,34 @@ Only tested:
   late change nothing, and that slower reports or a higher threshold never spare a car.
 - Reading the study, a rounded figure's digits, and writing the report. The proofs stop before the
   report, so test/whole_report.py compares every word of 300 reports with a model's.
+
+### How far the bounds are proved
+
+**That the bounds hold the exact figures is tested, and not proved.** What follows from that is
+proved:
+- If they do, no chance or average that's picked from them rounds to more than 0.51 of a last digit
+  from the exact one. The only other figures that are ever used are the exact ones.
+- Before rounding, no halt has a negative chance, and halting and finishing total exactly one.
+- The chance that's picked for a wave to start is zero just if it was found that it can't start, and
+  falls just where a halt was found to be possible. Finding those is only tested, and so is when an
+  average is 0.
+- The values that faults and plans are compared on are in the order of the rounded figures, with 0
+  below `<0.01` and likewise for chances. What's proved above about the plan that's picked and its
+  ties holds for those values.
+- To bound a wave's chance of starting, one draw is asked for from each earlier wave, with that
+  wave's number of cars and just the reports that arrive before the later wave's day.
+- Two steps in the bounds' arithmetic only round down: turning a chance into a whole number, and
+  mixing the chances of counts, which is how reports are added up.
+
+Checked on every run: no more affected cars are reached on average than the fault affects, or than
+the plan updates.
+
+Only tested:
+- The chances of how many affected cars a draw takes, and how the draws are put together. On small
+  studies, the bounds are compared with exact fractions, and so is what's found to be possible.
+- The printed figures, against exact fractions on waves of up to 400 cars, and against every word of
+  the model's 300 reports. At full size, they're compared with five reports from the owner, and one
+  chance at each fleet size with a model in floating point.
+- The limits of 10 s and a minute, by test/large_size.py.
 
 The gate needs python3, for the Python scripts in test/.
