@@ -20,6 +20,16 @@ fn Method.outcome(self, plan: Plan, affected: BuildNames, reporting: Reporting) 
   }
 }
 
+pub proof fn each_method_is_followed(plan: Plan, affected: BuildNames, reporting: Reporting) {
+  claim if Method.fractions.outcome(plan, affected, reporting) returns outcome {
+    identical(outcome, follow(plan, affected, reporting))
+  }
+
+  claim if Method.bounds.outcome(plan, affected, reporting) returns outcome {
+    identical(outcome, estimate(plan, affected, reporting))
+  }
+}
+
 // `cars_updated` is for a rollout that never halts. `by_fault` is in the order of the study's
 // faults.
 pub data Assessment {
@@ -75,6 +85,12 @@ fn Assessment.compared_halt(self) -> Fraction {
   match @method {
     :fractions => @needless_halt()
     :bounds => chance_as_printed(@needless_halt())
+  }
+}
+
+pub proof fn halts_are_compared_by_method(assessment: Assessment) {
+  claim if assessment.compared_halt() returns compared and assessment.needless_halt() returns halt {
+    compared == if assessment.method is :bounds { chance_as_printed(halt) } else { halt }
   }
 }
 
