@@ -8,8 +8,9 @@ None.
 2. A report influences only waves that start after it arrives.
 3. Before rounding, no halt has a negative chance, and the chances of halting at each wave and of
    finishing total exactly one.
-4. Without `--large`, every figure is exact until it's printed. With it, no printed figure is further
-   from the exact one than 0.51 of its last digit. Either way, no risk is shown as none or as certain.
+4. Without `--large`, every figure is exact until it's printed. With it, no printed figure is
+   further from the exact one than 0.51 of its last digit. Either way, no risk is shown as none or
+   as certain.
 5. Every build that the early waves can't reach is named.
 6. No plan updates more cars than the recommended one, and none that updates as many has a milder
    worst case. With `--large`, that's the worst case as printed.
@@ -22,9 +23,9 @@ None.
 - `--large` never samples or guesses, and a study always gives the same report. It answers every
   study that's answered without it, and takes longer where it can't quickly be sure of a figure.
 - With `--large`, `0%`, `100%` and an average of `0` appear just where they do without it.
-- With `--large`, waves of 1%, 5%, 25% and the rest, two plans, three faults and a threshold of up to
-  1,000 take at most 10 s for 100,000 cars and a minute for a million, even if the first two waves
-  draw only from some builds.
+- With `--large`, waves of 1%, 5%, 25% and the rest, two plans, three faults and a threshold of up
+  to 1,000 take at most 10 s for 100,000 cars and a minute for a million, even if the first two
+  waves draw only from some builds.
 - Without `--large`, the warning about large waves and the notice after 10 s end with
   "; try --large". With it, there's no warning, and the notice is just "still working".
 - A wave reaches only the builds that it draws from, and takes in all or none of each earlier wave's

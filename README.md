@@ -39,8 +39,8 @@ too long. It can't be used with `--exact`. The report is the same, with one more
 
     Figures come from bounds, and are compared as printed.
 
-- **Figures** are printed as the exact ones would be. But if an exact figure is within a hundredth of
-  a last digit of halfway between two printed values, either may be shown. `0%`, `100%` and an
+- **Figures** are printed as the exact ones would be. But if an exact figure is within a hundredth
+  of a last digit of halfway between two printed values, either may be shown. `0%`, `100%` and an
   average of `0` appear just where they do without the option.
 - **Faults and plans are compared as printed,** where `0` is below `<0.01`, which is below `0.01`,
   and likewise for chances at both ends. A plan's worst fault is the first whose average prints
@@ -49,8 +49,8 @@ too long. It can't be used with `--exact`. The report is the same, with one more
 
 It keeps a lower bound on the chance of each outcome, as a whole number that's only ever rounded
 down, and drops the outcomes that round to nothing. An upper bound is what's left by the lower bound
-on the opposite outcome. For a million cars, the two are about 0.000001 cars apart. Whether a halt can
-happen at all is decided by counting cars. If a scenario's bounds can't settle a figure, that
+on the opposite outcome. For a million cars, the two were under 0.000001 cars apart. Whether a halt
+can happen at all is decided by counting cars. If a scenario's bounds can't settle a figure, that
 scenario is worked out in exact fractions.
 
 ## The study
@@ -111,9 +111,10 @@ Both messages suggest `--large`.
 
 ### With `--large`
 
-These are for two plans and three faults, with a halt at about 1,000 reports. Each fault affects half
-the fleet, and the reports only just reach the threshold, which is the slowest kind of study that was
-found. Each time is by the clock on four shared cores, and then in total over the cores.
+These are for two plans and three faults, with a halt at about 1,000 reports. Each fault affects
+half the fleet, and the reports only just reach the threshold, which is the slowest kind of study.
+(The worst of some 300 random ones with waves of 1%, 5% and 25% took 9 s for a million cars.) Each
+time is by the clock on four shared cores, and then in total over the cores.
 
 | Waves before the rest | 100,000 cars | A million cars |
 |-|-:|-:|
@@ -132,8 +133,8 @@ test/large_cases takes 0.3 s or less. What still takes long:
 - Separate trials that each have several large waves, and both affected and unaffected cars, if a
   wave before the last brings them together.
 - Larger fleets. The second row takes 35 s and 2 GB for ten million cars. Beyond that, the bounds on
-  an average can be more than 0.0001 apart. If they then round differently, it takes exact fractions,
-  and so as long as it would without the option.
+  an average can be more than 0.0001 apart. If they then round differently, it takes exact
+  fractions, and so as long as it would without the option.
 
 There's no warning about large waves. After 10 s, the command just says that it's still working.
 
