@@ -1,7 +1,10 @@
 # Notes
 
 ## Open questions about the spec
-None.
+- If every plan that updates the most cars is ruled out, should a plan that updates fewer, and is
+  within the limit, be recommended? Today it isn't: it's still passed over, and no plan is
+  recommended. That keeps rule 6, and stops a plan of one car, which can never halt, from winning
+  under a tight limit. Striking out the ruled-out plans by hand would recommend it.
 
 ## Rules that must always hold
 1. No car is updated twice.
@@ -13,11 +16,15 @@ None.
    as certain.
 5. Every build that the early waves can't reach is named.
 6. No plan updates more cars than the recommended one, and none that updates as many has a milder
-   worst case. With `--large`, that's the worst case as printed.
+   worst case, unless it's ruled out. With `--large`, that's the worst case as printed.
 7. No wave is likelier to start than the one before it, and the first always starts.
 8. No more affected cars are reached than the fault affects, or than the plan updates.
 9. Every plan that's passed over is named in the verdict, and adding such a plan to a study never
    changes the recommendation or its ties.
+10. A plan whose chance of a needless halt is above the study's limit is ruled out. It's never
+    recommended or named in a tie, and the verdict names every such plan. With `--large`, chance and
+    limit are compared as both are printed.
+11. A limit changes nothing above the verdict, and a study without one has no line about it.
 
 ## Other rules that a user would notice
 - `--large` never samples or guesses, and a study always gives the same report. It answers every
@@ -33,6 +40,9 @@ None.
 - The early waves are those on the plan's first day. Any chance of being drawn counts as reach. Each
   build that they miss is named with the first wave that can reach it.
 - A needless halt is a halt when the update has no fault.
+- No plan is recommended just when all those that update the most cars are ruled out. The others are
+  still named as passed over, with how many cars they fall short of the most.
+- A plan that's both passed over and ruled out gets both lines.
 - A plan's worst case is the fault that reaches the most affected cars on average.
 - Cars that a fault doesn't affect still send false reports, and those count toward a halt.
 - True and false reports have the same delays.
@@ -50,7 +60,8 @@ None.
 - A chance in JSON is read from its digits, so 0.1 is exactly a tenth. Exponents (1e-3) are refused,
   and so is a number of over 5,000 digits.
 - A complaint about the JSON's syntax gives its line once, and no complaint gives it twice.
-- A wave's `builds` or a fault's `fault_chance` that's null counts as left out.
+- A wave's `builds`, a fault's `fault_chance` or a `needless_halt_limit` that's null counts as left
+  out.
 - Unknown fields, repeated names, and names that are blank or have control characters are refused.
   That includes a build that's listed twice. Names that differ only by spaces at their ends, or in
   how an accent was typed, are repeats. Names that differ in case aren't.
