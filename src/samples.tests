@@ -45,6 +45,11 @@ pub fn random_scenario(edit rng: random.Rng, most_cars: Int, steps: Int) -> Scen
   Scenario { plan, affected: builds_of(["", "a", "ac", "ac", "bcd"][rng.below(5)]), reporting }
 }
 
+// Adds a limit on needless halts to a study's JSON. `limit` is JSON too.
+pub fn with_limit(study: Str, limit: Str) -> Text {
+  study.replace(`"fleet":`, "\"needless_halt_limit\": {limit}, \"fleet\":")
+}
+
 // A study that's small enough to work out by hand.
 pub const small_study = `
   {

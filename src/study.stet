@@ -10,18 +10,24 @@ import ./reporting { Chance, DelayShare, Delays, Reporting }
 // A suspected fault affects every car of these builds, and no other.
 pub data Fault { name: Text, builds: BuildNames, reporting: Reporting }
 
-pub data Study { fleet: Fleet, reporting: Reporting, faults: List<Fault>, plans: List<Plan> }
-  where not faults.is_empty(), not plans.is_empty()
+pub data Study {
+  fleet: Fleet,
+  needless_halt_limit: Chance?,
+  reporting: Reporting,
+  faults: List<Fault>,
+  plans: List<Plan>,
+} where not faults.is_empty(), not plans.is_empty()
 
 pub fn Study.parse(source: [u8]) -> Study {
   document = parse_json(source)
-  document.deny_unknown_names(["fleet", "reporting", "faults", "plans"])
+  document.deny_unknown_names(["fleet", "needless_halt_limit", "reporting", "faults", "plans"])
   fleet = read_fleet(document.at("fleet"))
+  needless_halt_limit = read_optional_chance(document.at("needless_halt_limit"))
   reporting = read_reporting(document.at("reporting"))
   faults =
     read_named(document.at("faults"), (node, name) => read_fault(node, name, fleet, reporting))
   plans = read_named(document.at("plans"), (node, name) => read_plan(node, name, fleet))
-  Study { fleet, reporting, faults, plans }
+  Study { fleet, needless_halt_limit, reporting, faults, plans }
 }
 
 // The parser refuses a repeated field without saying where it is, so that's looked for here.
@@ -95,6 +101,10 @@ fn read_chance(node: Node) -> Chance {
   fail node.error("must be a chance from 0 to 1, written like 0.025, \"2.5%\" or \"1/40\"")
 }
 
+fn read_optional_chance(node: Node) -> Chance? {
+  if node.has_value() { read_chance(node) } else { none }
+}
+
 // Reads a list of one or more objects that have different names.
 fn read_named<T: Owned>(list: Node, read_item: fn(Node, Str) -> T fails json.Error) -> List<T> {
   var used = UsedNames {}
@@ -136,8 +146,7 @@ fn read_builds(list: Node, fleet: Fleet) -> BuildNames {
 fn read_fault(node: Node, name: Str, fleet: Fleet, usual: Reporting) -> Fault {
   node.deny_unknown_names(["name", "builds", "fault_chance"])
   builds = read_builds(node.at("builds"), fleet)
-  own_chance = node.at("fault_chance")
-  fault_chance = if own_chance.has_value() { read_chance(own_chance) } else { usual.fault_chance }
+  fault_chance = read_optional_chance(node.at("fault_chance")) else usual.fault_chance
   Fault { name, builds, reporting: Reporting { ..usual, fault_chance } }
 }
 

@@ -1,4 +1,4 @@
-import ./samples { small_study }
+import ./samples { small_study, with_limit }
 
 test "reads a study" {
   study = Study.parse(small_study)
@@ -31,6 +31,23 @@ test "refuses bad odds and delays" {
   expect complaint("100%", "99%") == "reporting.delays: the shares total less than 100%"
   expect complaint(`"100%"}`, `1}, {"days": 2, "share": 0.5}`)
     == "reporting.delays: the shares total more than 100%"
+}
+
+test "reads a limit on needless halts like any other chance" {
+  study = Study.parse(with_limit(small_study, each("0.025", `"0.025"`, `"2.5%"`, `"1/40"`)))
+  expect study.needless_halt_limit == Fraction.of(1, 40)
+}
+
+test "a limit that's null counts as left out, and one of 0 doesn't" {
+  expect Study.parse(small_study).needless_halt_limit is none
+  expect Study.parse(with_limit(small_study, "null")).needless_halt_limit is none
+  expect Study.parse(with_limit(small_study, "0")).needless_halt_limit == Fraction.of(0)
+}
+
+test "refuses a bad limit" {
+  limit = each(`"150%"`, "1.5", "-0.1", "1e-3", `"1/0"`, `""`, `"null"`, "false", "[]", `{}`)
+  expect complaint(small_study, with_limit(small_study, limit))
+    == `needless_halt_limit: must be a chance from 0 to 1, written like 0.025, "2.5%" or "1/40"`
 }
 
 test "refuses bad names" {
