@@ -6,7 +6,7 @@ import ./figures { chance_as_printed }
 import ./fleet { BuildNames, Cars }
 import ./fraction { Fraction }
 import ./plan { Plan }
-import ./reporting { Reporting }
+import ./reporting { Chance, Reporting }
 import ./rollout { Outcome, follow }
 import ./study { Study }
 
@@ -27,6 +27,15 @@ pub proof fn each_method_is_followed(plan: Plan, affected: BuildNames, reporting
 
   claim if Method.bounds.outcome(plan, affected, reporting) returns outcome {
     identical(outcome, estimate(plan, affected, reporting))
+  }
+}
+
+// Returns the value that a chance is compared on. An average needs no such step, since one that
+// comes from bounds is already as printed.
+fn Method.compared(self, chance: Chance) -> Chance {
+  match self {
+    :fractions => chance
+    :bounds => chance_as_printed(chance)
   }
 }
 
@@ -79,19 +88,17 @@ pub fn Assessment.needless_halt(self) -> Fraction {
   @without_fault.endings.any_halt()
 }
 
-// Returns the chance of a needless halt that plans are compared on. An average needs no such step,
-// since one that comes from bounds is already as printed.
-fn Assessment.compared_halt(self) -> Fraction {
-  match @method {
-    :fractions => @needless_halt()
-    :bounds => chance_as_printed(@needless_halt())
-  }
-}
+fn Assessment.compared_halt(self) -> Fraction { @method.compared(@needless_halt()) }
 
 pub proof fn halts_are_compared_by_method(assessment: Assessment) {
   claim if assessment.compared_halt() returns compared and assessment.needless_halt() returns halt {
     compared == if assessment.method is :bounds { chance_as_printed(halt) } else { halt }
   }
+}
+
+// A plan that's exactly at the limit isn't ruled out.
+pub fn Assessment.is_ruled_out(self, limit: Chance?) -> Bool {
+  limit is some(most) and @compared_halt().compare(@method.compared(most)) > 0
 }
 
 // Returns the index of the first fault that reaches the most affected cars.
@@ -120,37 +127,59 @@ pub fn Assessment.worst_case(self) -> Fraction {
   @by_fault[@worst_fault()].affected_reached
 }
 
-// Only plans that update equally many cars compete, so no others can tie.
-pub fn Assessment.ties_with(self, other: Assessment) -> Bool {
+// Only plans that update equally many cars, and aren't ruled out, compete. So no others can tie.
+pub fn Assessment.ties_with(self, other: Assessment, limit: Chance?) -> Bool {
   claim result
     == (@cars_updated == other.cars_updated
+      and not @is_ruled_out(limit)
+      and not other.is_ruled_out(limit)
       and @worst_case().is_at_most(other.worst_case())
       and other.worst_case().is_at_most(@worst_case()))
 
-  @cars_updated == other.cars_updated and @worst_case().compare(other.worst_case()) == 0
+  @cars_updated == other.cars_updated
+    and not @is_ruled_out(limit)
+    and not other.is_ruled_out(limit)
+    and @worst_case().compare(other.worst_case()) == 0
 }
 
-// Returns the index of the plan with the mildest worst case, of those that update the most cars. A
-// tie goes to the plan that's least likely to halt needlessly, and then to the first.
-pub fn mildest(assessments: [Assessment]) -> Size {
+// Returns the index of the plan with the mildest worst case, of those that update the most cars and
+// aren't ruled out. A tie goes to the plan that's least likely to halt needlessly, and then to the
+// first. If all that update the most cars are ruled out, the others are still passed over.
+pub fn mildest(assessments: [Assessment], limit: Chance?) -> Size? {
   require assessments.size > 0
-  claim result < assessments.size
+  claim if result is some(best) {
+    best < assessments.size and not assessments[best].is_ruled_out(limit)
+  }
 
-  // No plan wins by leaving out cars that another would update.
-  claim every other in assessments { other.cars_updated <= assessments[result].cars_updated }
+  // There's no choice only if each plan is ruled out or passed over.
+  claim if result is none {
+    every each in assessments {
+      each.is_ruled_out(limit)
+        or any other in assessments { each.cars_updated < other.cars_updated }
+    }
+  }
 
-  claim every other in assessments {
-    if other.cars_updated == assessments[result].cars_updated {
-      assessments[result].worst_case().is_at_most(other.worst_case())
+  // No plan wins by leaving out cars that another would update, even one that's ruled out.
+  claim if result is some(best) {
+    every other in assessments { other.cars_updated <= assessments[best].cars_updated }
+  }
+
+  claim if result is some(best) {
+    every other in assessments {
+      if other.cars_updated == assessments[best].cars_updated and not other.is_ruled_out(limit) {
+        assessments[best].worst_case().is_at_most(other.worst_case())
+      }
     }
   }
 
   // Whichever fault is real, the chosen plan does no worse than any competitor could.
-  claim every other in assessments {
-    if other.cars_updated == assessments[result].cars_updated {
-      every outcome in assessments[result].by_fault {
-        any risked in other.by_fault {
-          outcome.affected_reached.is_at_most(risked.affected_reached)
+  claim if result is some(best) {
+    every other in assessments {
+      if other.cars_updated == assessments[best].cars_updated and not other.is_ruled_out(limit) {
+        every outcome in assessments[best].by_fault {
+          any risked in other.by_fault {
+            outcome.affected_reached.is_at_most(risked.affected_reached)
+          }
         }
       }
     }
@@ -158,15 +187,21 @@ pub fn mildest(assessments: [Assessment]) -> Size {
 
   // Of the plans that tie with it, none is less likely to halt needlessly, and those that are
   // listed before it are likelier to.
-  claim every other in assessments {
-    assessments[result].standing().is_as_good_as(other.standing())
+  claim if result is some(best) {
+    every other in assessments {
+      assessments[best].standing(limit).is_as_good_as(other.standing(limit))
+    }
   }
 
-  claim every earlier in assessments[..result] {
-    not earlier.standing().is_as_good_as(assessments[result].standing())
+  claim if result is some(best) {
+    every earlier in assessments[..best] {
+      not earlier.standing(limit).is_as_good_as(assessments[best].standing(limit))
+    }
   }
 
-  first_best(assessments.map(assessment => assessment.standing()))
+  standings = assessments.map(assessment => assessment.standing(limit))
+  first = first_best(standings)
+  if standings[first].is_ruled_out { none } else { first }
 }
 
 // Adding a plan that's passed over, anywhere in the list, changes neither the recommendation nor
@@ -175,25 +210,30 @@ pub proof fn passed_over_plan_changes_nothing(
   shorter: [Assessment],
   longer: [Assessment],
   added: Size,
+  limit: Chance?,
 ) {
   require longer.size == shorter.size + 1, added <= shorter.size
   require every at, each in shorter { identical(longer[moved(at, added)], each) }
   require any other in shorter { longer[added].cars_updated < other.cars_updated }
 
-  claim mildest(longer) == moved(mildest(shorter), added)
-  claim not longer[added].ties_with(longer[mildest(longer)])
-  claim every at, each in shorter {
-    longer[moved(at, added)].ties_with(longer[mildest(longer)])
-      == each.ties_with(shorter[mildest(shorter)])
+  claim (mildest(longer, limit) is none) == (mildest(shorter, limit) is none)
+  claim if mildest(shorter, limit) is some(before) and mildest(longer, limit) is some(after) {
+    after == moved(before, added)
+      and not longer[added].ties_with(longer[after], limit)
+      and every at, each in shorter {
+        longer[moved(at, added)].ties_with(longer[after], limit)
+          == each.ties_with(shorter[before], limit)
+      }
   }
 
   // Each list's choice is in the other too, and is as good as any there, so neither comes first.
-  if mildest(shorter) returns before and mildest(longer) returns after {
+  if mildest(shorter, limit) returns some(before) and mildest(longer, limit) returns some(after) {
     prove identical(longer[moved(before, added)], shorter[before])
     prove after != added
     back = if after < added { after } else { after - 1 }
     prove identical(longer[moved(back, added)], shorter[back])
-    if shorter[before].standing() returns first and shorter[back].standing() returns second {
+    if shorter[before].standing(limit) returns first
+        and shorter[back].standing(limit) returns second {
       prove first.is_as_good_as(second)
       prove second.is_as_good_as(first)
       prove back >= before
@@ -208,14 +248,20 @@ spec fn moved(at: Int, added: Int) -> Int {
 }
 
 // The figures that a plan is judged by.
-data Standing { cars_updated: Cars, worst_case: Fraction, needless_halt: Fraction }
+data Standing {
+  cars_updated: Cars,
+  is_ruled_out: Bool,
+  worst_case: Fraction,
+  needless_halt: Fraction,
+}
 
-fn Assessment.standing(self) -> Standing {
-  claim result.cars_updated == @cars_updated
+fn Assessment.standing(self, limit: Chance?) -> Standing {
+  claim result.cars_updated == @cars_updated and result.is_ruled_out == @is_ruled_out(limit)
   claim result.worst_case == @worst_case() and result.needless_halt == @compared_halt()
 
   Standing {
     cars_updated: @cars_updated,
+    is_ruled_out: @is_ruled_out(limit),
     worst_case: @worst_case(),
     needless_halt: @compared_halt(),
   }
@@ -225,12 +271,14 @@ spec fn Standing.is_as_good_as(self, other: Standing) -> Bool {
   opaque
 
   claim if result { @cars_updated >= other.cars_updated }
-  claim if result and @cars_updated == other.cars_updated {
-    @worst_case.is_at_most(other.worst_case)
+  claim if result and @cars_updated == other.cars_updated and not other.is_ruled_out {
+    not @is_ruled_out and @worst_case.is_at_most(other.worst_case)
   }
 
   if @cars_updated != other.cars_updated {
     @cars_updated > other.cars_updated
+  } else if @is_ruled_out != other.is_ruled_out {
+    other.is_ruled_out
   } else if other.worst_case.is_at_most(@worst_case) and @worst_case.is_at_most(other.worst_case) {
     @needless_halt.is_at_most(other.needless_halt)
   } else {
@@ -250,6 +298,7 @@ fn Standing.beats(self, other: Standing) -> Bool {
   claim if result { @is_as_good_as(other) }
 
   if @cars_updated != other.cars_updated { return @cars_updated > other.cars_updated }
+  if @is_ruled_out != other.is_ruled_out { return other.is_ruled_out }
   order = @worst_case.compare(other.worst_case)
   order < 0 or (order == 0 and @needless_halt.compare(other.needless_halt) < 0)
 }

@@ -1,5 +1,5 @@
 import server/scenarios { CommandResult, run_command }
-import ./samples { small_study }
+import ./samples { small_study, with_limit }
 
 fn with_tool(scene: fn()) {
   files: [(Str, [u8])] = [("study.json", small_study)]
@@ -227,6 +227,39 @@ test "plans that update fewer cars add their own lines to the verdict, and chang
 
   with_tool(() => {
     expect verdict_on(study_of(all)) == verdict_on(study_of(fullest)) + added_lines
+  })
+}
+
+test "a limit starts the verdict, and the plans that it rules out end it" with scenarios {
+  with_tool(() => {
+    study = study_of([
+      plan_of("jumpy", ["2", "7"]),
+      plan_of("short and jumpy", ["2", "1"]),
+      plan_of("calm", ["2", "7"], halt_at: 2),
+      plan_of("calm too", ["2", "7"], halt_at: 2),
+    ])
+
+    expect verdict_on(with_limit(study, `"1/15"`)) == [
+      "Limit on a needless halt: 6.667%",
+      `Mildest worst case: plan "calm"`,
+      `  It ties with "calm too", and is no likelier to halt needlessly.`,
+      "  This plan never updates 1 car.",
+      `  Plan "short and jumpy" is passed over: it updates 6 cars fewer.`,
+      `  Plan "jumpy" is ruled out: it is too likely to halt needlessly.`,
+      `  Plan "short and jumpy" is ruled out: it is too likely to halt needlessly.`,
+    ]
+  })
+}
+
+test "a plan that stops short doesn't win because the fuller ones are ruled out" with scenarios {
+  with_tool(() => {
+    study = study_of([plan_of("staged", ["2", `"rest"`]), plan_of("one car", ["1"])])
+    expect verdict_on(with_limit(study, `"1%"`)) == [
+      "Limit on a needless halt: 1.000%",
+      "No plan is recommended.",
+      `  Plan "one car" is passed over: it updates 9 cars fewer.`,
+      `  Plan "staged" is ruled out: it is too likely to halt needlessly.`,
+    ]
   })
 }
 

@@ -149,22 +149,52 @@ fn comparison_block(study: Study, assessments: [Assessment]) -> Text {
 }
 
 fn verdict_block(study: Study, assessments: [Assessment]) -> Text {
-  best = mildest(assessments)
+  limit_line(study)
+    + recommendation_lines(study, assessments)
+    + passed_over_lines(study, assessments)
+    + ruled_out_lines(study, assessments)
+}
+
+fn limit_line(study: Study) -> Text {
+  limit = study.needless_halt_limit else return ""
+  "Limit on a needless halt: {percent(limit)}\n"
+}
+
+fn recommendation_lines(study: Study, assessments: [Assessment]) -> Text {
+  best = mildest(assessments, study.needless_halt_limit) else return "No plan is recommended.\n"
   var text = "Mildest worst case: plan \"{study.plans[best].name}\"\n"
   for at, other in assessments {
-    if at != best and other.ties_with(assessments[best]) {
+    if at != best and other.ties_with(assessments[best], study.needless_halt_limit) {
       text.add(
         "  It ties with \"{study.plans[at].name}\", and is no likelier to halt needlessly.\n"
       )
     }
   }
 
-  text.add(indented(left_out_line(study.plans[best])))
-  for at, other in assessments {
-    fewer = assessments[best].cars_updated - other.cars_updated
+  text + indented(left_out_line(study.plans[best]))
+}
+
+fn passed_over_lines(study: Study, assessments: [Assessment]) -> Text {
+  most = assessments.map(each => each.cars_updated).max() else panic("a study has a plan")
+  var text = ""
+  for at, assessment in assessments {
+    fewer = most - assessment.cars_updated
     if fewer > 0 {
       text.add(
         "  Plan \"{study.plans[at].name}\" is passed over: it updates {cars_text(fewer)} fewer.\n"
+      )
+    }
+  }
+
+  text
+}
+
+fn ruled_out_lines(study: Study, assessments: [Assessment]) -> Text {
+  var text = ""
+  for at, assessment in assessments {
+    if assessment.is_ruled_out(study.needless_halt_limit) {
+      text.add(
+        "  Plan \"{study.plans[at].name}\" is ruled out: it is too likely to halt needlessly.\n"
       )
     }
   }
