@@ -96,8 +96,8 @@ test "a plan that updates one car doesn't win the spring release" with scenarios
 }
 
 // Returns the lines of the report's last block.
-fn verdict_on(study: Str) -> List<Text> {
-  result = run_command("-", input: study)
+fn verdict_on(study: Str, args: Str = "-") -> List<Text> {
+  result = run_command(args, input: study)
   expect result.exit_code == 0 and result.stderr == ""
   block = result.stdout.split_text("\n\n").last() else panic("a split has a part")
   block.lines().map(line => "{line}")
@@ -260,6 +260,85 @@ test "a plan that stops short doesn't win because the fuller ones are ruled out"
       `  Plan "one car" is passed over: it updates 9 cars fewer.`,
       `  Plan "staged" is ruled out: it is too likely to halt needlessly.`,
     ]
+  })
+}
+
+// Plans that differ only in their thresholds, which go from 1 to `count`.
+fn thresholds(count: Size, first_wave: Str) -> List<Text> {
+  List.filled_by(count, at => plan_of("halt at {at + 1}", [first_wave, `"rest"`], at + 1))
+}
+
+test "a plan that's exactly at the limit is recommended, and --exact rounds the limit"
+    with scenarios {
+  with_tool(() => {
+    study = with_limit(study_of(thresholds(3, "2")), "0.01")
+    ending = `
+      Worst cases
+        plan       worst fault  cars reached  needless halt
+        halt at 1  charging             2.67        19.000%
+        halt at 2  charging             3.84         1.000%
+        halt at 3  charging             4.00             0%
+
+      Limit on a needless halt: 1.000%
+      Mildest worst case: plan "halt at 2"
+        Plan "halt at 1" is ruled out: it is too likely to halt needlessly.
+      `
+    expect run_command("--exact -", input: study).stdout.ends_with("\n{ending}\n")
+  })
+}
+
+test "a plan that's ruled out isn't named in a tie" with scenarios {
+  with_tool(() => {
+    var plans = thresholds(3, "4")
+    plans.insert(2, plan_of("one car", ["1"]))
+    study = study_of(plans).replace(`"50%"`, "1").replace(`["old"]`, `["new", "old"]`)
+    expect verdict_on(with_limit(study, `"1/10"`)) == [
+      "Limit on a needless halt: 10.000%",
+      `Mildest worst case: plan "halt at 3"`,
+      `  It ties with "halt at 2", and is no likelier to halt needlessly.`,
+      `  Plan "one car" is passed over: it updates 9 cars fewer.`,
+      `  Plan "halt at 1" is ruled out: it is too likely to halt needlessly.`,
+    ]
+  })
+}
+
+test "1.0004% is within a limit of 1% only with --large" with scenarios {
+  with_tool(() => {
+    plans = [plan_of("one first", ["1", `"rest"`]), plan_of("halt at 2", ["2", `"rest"`], 2)]
+    study = with_limit(study_of(plans).replace("10%", "1.0004%"), `"1%"`)
+    expect verdict_on(study) == [
+      "Limit on a needless halt: 1.000%",
+      `Mildest worst case: plan "halt at 2"`,
+      `  Plan "one first" is ruled out: it is too likely to halt needlessly.`,
+    ]
+
+    expect verdict_on(study, "--large -")
+      == ["Limit on a needless halt: 1.000%", `Mildest worst case: plan "one first"`]
+  })
+}
+
+test "a limit that's null gives the same report as none" with scenarios {
+  with_tool(() => {
+    study = study_of(thresholds(2, "2"))
+    expect verdict_on(study) == [`Mildest worst case: plan "halt at 1"`]
+    expect run_command("-", input: with_limit(study, "null")) == run_command("-", input: study)
+  })
+}
+
+test "a bad limit is named, and nothing is printed" with scenarios {
+  with_tool(() => {
+    reason = `must be a chance from 0 to 1, written like 0.025, "2.5%" or "1/40"`
+    expect run_command("-", input: with_limit(study_of(thresholds(1, "2")), `"150%"`))
+      == CommandResult { exit_code: 1, stderr: "cars-reached: \"needless_halt_limit\": {reason}\n" }
+  })
+}
+
+test "a limit changes nothing above the verdict" with scenarios {
+  with_tool(() => {
+    args = each("-", "--exact -", "--large -")
+    limited = with_limit(small_study, each("0", `"10%"`, "1"))
+    expect run_command(args, input: limited).stdout.cut_text("Limit on a needless halt: ").0
+      == run_command(args, input: small_study).stdout.cut_text("Mildest worst case: ").0
   })
 }
 
