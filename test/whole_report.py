@@ -1,7 +1,7 @@
 #!/usr/bin/env python3
 # Compares every word that the built program prints with a plain model's report, on seeded studies,
-# with --exact and with --large. The model is written from SPEC.md and NOTES.md, and plays each
-# rollout forward a car at a time.
+# with --exact and with --large, and with and without a limit on needless halts. The model is written
+# from SPEC.md and NOTES.md, and plays each rollout forward a car at a time.
 import json, os, random, subprocess
 from collections import Counter, defaultdict, namedtuple
 from fractions import Fraction
@@ -52,8 +52,8 @@ def play(study, plan, fault):
 
 
 def played(study, plan, fault, cache={}):
-    """Playing is slow, and both options' reports need the same figures."""
-    key = json.dumps([study, plan, fault])
+    """Playing is slow, and a study's reports need the same figures, whatever the option or limit."""
+    key = json.dumps([study["fleet"], study["reporting"], plan, fault])
     if key not in cache:
         cache[key] = play(study, plan, fault)
     return cache[key]
@@ -87,6 +87,10 @@ def exact_figure(value, write):
     return Figure(write(value), f"{write(value)} exactly {value}", value)
 
 
+def as_printed(word):
+    return Fraction(word.strip("<>%")), {"<": -1, ">": 1}.get(word[0], 0)
+
+
 def large_figures(printed):
     """Near halfway, either rounding is allowed, so there this follows the program's choice."""
     labels = ("halts before", "finishes", "needless halt", "affected cars")
@@ -98,8 +102,7 @@ def large_figures(printed):
                    if 0 < value < most and 0 < near < most]
         chosen = next(words)
         word = chosen if chosen in allowed else write(value)
-        side = {"<": -1, ">": 1}.get(word[0], 0)
-        return Figure(word, word, (Fraction(word.strip("<>%")), side))
+        return Figure(word, word, as_printed(word))
 
     return figure
 
@@ -168,23 +171,45 @@ def report_lines(study, figure):
     yield "Worst cases"
     yield "plan worst fault cars reached needless halt"
     yield from rows
+    yield from verdict_lines(study, standings, figure)
+
+
+def verdict_lines(study, standings, figure):
+    plans, ruled_out = study["plans"], []
+    if "needless_halt_limit" in study:
+        limit = chance(study["needless_halt_limit"])
+        yield f"Limit on a needless halt: {percent(limit)}"
+        compared = limit if figure is exact_figure else as_printed(percent(limit))
+        ruled_out = [each for each in standings if each[1] > compared]
+        seen["a plan is at the limit"] += any(each[1] == compared for each in standings)
+
     most = max(map(updated, plans))
-    competitors = [each for each in standings if updated(plans[each[2]]) == most]
-    mildest, _, best = min(competitors)
-    yield f'Mildest worst case: plan "{plans[best]["name"]}"'
-    for worst, _, at in competitors:
-        if at != best and worst == mildest:
-            seen["a tie with an earlier plan" if at < best else "a tie with a later plan"] += 1
-            yield f'It ties with "{plans[at]["name"]}", and is no likelier to halt needlessly.'
-    yield from left_out_lines(fleet, plans[best])
-    for worst, _, at in standings:
-        if fewer := most - updated(plans[at]):
-            seen["a milder plan is passed over"] += worst < mildest
-            seen["an equally mild plan is passed over"] += worst == mildest
-            cars = counted(fewer, "car")
-            yield f'Plan "{plans[at]["name"]}" is passed over: it updates {cars} fewer.'
-    seen["a competitor is less mild"] += max(competitors)[0] > mildest
-    seen["no plan is passed over"] += competitors == standings
+    fullest = [each for each in standings if updated(plans[each[2]]) == most]
+    competitors = [each for each in fullest if each not in ruled_out]
+    if competitors:
+        mildest, _, best = min(competitors)
+        yield f'Mildest worst case: plan "{plans[best]["name"]}"'
+        for worst, _, at in competitors:
+            if at != best and worst == mildest:
+                seen["a tie with an earlier plan" if at < best else "a tie with a later plan"] += 1
+                yield f'It ties with "{plans[at]["name"]}", and is no likelier to halt needlessly.'
+        yield from left_out_lines(study["fleet"], plans[best])
+        for each in standings:
+            if each not in competitors and each[0] <= mildest:
+                kind = "a milder" if each[0] < mildest else "an equally mild"
+                seen[f"{kind} plan is {'ruled out' if each in fullest else 'passed over'}"] += 1
+        seen["a competitor is less mild"] += max(competitors)[0] > mildest
+    else:
+        yield "No plan is recommended."
+        seen["all are ruled out" if ruled_out == standings else "only a short plan is within"] += 1
+
+    for plan in plans:
+        if fewer := most - updated(plan):
+            yield f'Plan "{plan["name"]}" is passed over: it updates {counted(fewer, "car")} fewer.'
+    for _, _, at in ruled_out:
+        seen["a plan is passed over and ruled out"] += updated(plans[at]) < most
+        yield f'Plan "{plans[at]["name"]}" is ruled out: it is too likely to halt needlessly.'
+    seen["no plan is passed over"] += fullest == standings
 
 
 def some_of(builds):
@@ -233,6 +258,20 @@ def random_study():
     }
 
 
+def needless_halt(study, plan):
+    return 1 - played(study, plan, {})[1]
+
+
+def with_random_limit(study):
+    """The limit is usually at one plan's chance of a needless halt, or a hair to either side. No
+    limit rules out a plan that can't halt, so those are sometimes dropped."""
+    risky = [plan for plan in study["plans"] if needless_halt(study, plan) > 0]
+    plans = risky if risky and rng.random() < 0.2 else study["plans"]
+    near = needless_halt(study, rng.choice(plans)) + Fraction(rng.randint(-1, 1), 10**12)
+    limit = str(near) if 0 <= near <= 1 else rng.choice(CHANCES)
+    return {**study, "plans": plans, "needless_halt_limit": limit}
+
+
 def check(study, option):
     """Returns the report's last lines, which give the verdict."""
     output = subprocess.run([os.environ["PROGRAM"], option, "-"], input=json.dumps(study),
@@ -245,14 +284,17 @@ def check(study, option):
     return output.split("\n\n")[-1]
 
 
-rng, verdicts = random.Random(1), []
-studies = [random_study() for _ in range(STUDIES)]
-for option in ["--exact", "--large"]:
-    seen = Counter()
-    verdicts.append([check(study, option) for study in studies])
+rng = random.Random(1)
+unlimited = [random_study() for _ in range(STUDIES)]
+limited = [with_random_limit(study) for study in unlimited]
+for studies, rare_lines in [(unlimited, 10), (limited, 16)]:
+    verdicts = []
+    for option in ["--exact", "--large"]:
+        seen = Counter()
+        verdicts.append([check(study, option) for study in studies])
 
-    # The studies have to reach the rare lines, or the comparison would say nothing about them.
-    print(option, dict(seen))
-    assert len(+seen) == 10
+        # The studies have to reach the rare lines, or the comparison would say nothing about them.
+        print(option, dict(seen))
+        assert len(+seen) == rare_lines
 
-assert verdicts[0] != verdicts[1], "no verdict turned on comparing as printed"
+    assert verdicts[0] != verdicts[1], "no verdict turned on comparing as printed"
