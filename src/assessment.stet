@@ -101,6 +101,17 @@ pub fn Assessment.is_ruled_out(self, limit: Chance?) -> Bool {
   limit is some(most) and @compared_halt().compare(@method.compared(most)) > 0
 }
 
+pub proof fn limit_is_compared_by_method(assessment: Assessment, limit: Chance) {
+  claim not assessment.is_ruled_out(none)
+  claim if assessment.is_ruled_out(limit) returns is_out
+      and assessment.needless_halt() returns halt {
+    is_out != match assessment.method {
+      :fractions => halt.is_at_most(limit)
+      :bounds => chance_as_printed(halt).is_at_most(chance_as_printed(limit))
+    }
+  }
+}
+
 // Returns the index of the first fault that reaches the most affected cars.
 pub fn Assessment.worst_fault(self) -> Size {
   claim result < @by_fault.size
@@ -226,12 +237,25 @@ pub proof fn passed_over_plan_changes_nothing(
       }
   }
 
-  // Each list's choice is in the other too, and is as good as any there, so neither comes first.
-  if mildest(shorter, limit) returns some(before) and mildest(longer, limit) returns some(after) {
+  // The added plan is never chosen, so each list's choice is in the other too.
+  if mildest(shorter, limit) returns some(before) {
     prove identical(longer[moved(before, added)], shorter[before])
+    prove every at, each in longer { each.cars_updated <= shorter[before].cars_updated } by {
+      prove if at != added { identical(each, shorter[unmoved(at, added)]) }
+    }
+  }
+
+  if mildest(longer, limit) returns some(after) {
     prove after != added
-    back = if after < added { after } else { after - 1 }
-    prove identical(longer[moved(back, added)], shorter[back])
+    prove identical(longer[after], shorter[unmoved(after, added)])
+    prove every at, each in shorter { each.cars_updated <= longer[after].cars_updated } by {
+      prove identical(longer[moved(at, added)], each)
+    }
+  }
+
+  // Each is as good as any there, so neither comes first.
+  if mildest(shorter, limit) returns some(before) and mildest(longer, limit) returns some(after) {
+    back = unmoved(after, added)
     if shorter[before].standing(limit) returns first
         and shorter[back].standing(limit) returns second {
       prove first.is_as_good_as(second)
@@ -245,6 +269,11 @@ pub proof fn passed_over_plan_changes_nothing(
 // Where the item at `at` is, once another has been put in at `added`.
 spec fn moved(at: Int, added: Int) -> Int {
   if at < added { at } else { at + 1 }
+}
+
+// Where the item at `at` was before that.
+spec fn unmoved(at: Int, added: Int) -> Int {
+  if at < added { at } else { at - 1 }
 }
 
 // The figures that a plan is judged by.
