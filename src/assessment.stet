@@ -81,6 +81,14 @@ fn assess_plan(plan: Plan, study: Study, method: Method) -> Assessment {
   Assessment { method, cars_updated: plan.cars_updated(), without_fault, by_fault }
 }
 
+// A limit changes none of a plan's figures.
+pub proof fn limit_changes_no_figure(plan: Plan, study: Study, method: Method) {
+  claim identical(
+    assess_plan(plan, study, method),
+    assess_plan(plan, Study { ..study, needless_halt_limit: none }, method),
+  )
+}
+
 pub fn Assessment.needless_halt(self) -> Fraction {
   // An update with no fault either halts needlessly or finishes.
   claim if @without_fault.endings.finish() returns finish { Fraction.of(1).is_sum(result, finish) }

@@ -149,6 +149,15 @@ fn comparison_block(study: Study, assessments: [Assessment]) -> Text {
 }
 
 fn verdict_block(study: Study, assessments: [Assessment]) -> Text {
+  require assessments.size == study.plans.size
+
+  // Every plan that's ruled out is named.
+  claim every at, each in assessments {
+    if each.is_ruled_out(study.needless_halt_limit) {
+      result.contains(ruled_out_line(study.plans[at]))
+    }
+  }
+
   limit_line(study)
     + recommendation_lines(study, assessments)
     + passed_over_lines(study, assessments)
@@ -190,16 +199,30 @@ fn passed_over_lines(study: Study, assessments: [Assessment]) -> Text {
 }
 
 fn ruled_out_lines(study: Study, assessments: [Assessment]) -> Text {
+  claim every at, each in assessments {
+    if each.is_ruled_out(study.needless_halt_limit) {
+      result.contains(ruled_out_line(study.plans[at]))
+    }
+  }
+
   var text = ""
   for at, assessment in assessments {
+    invariant every earlier, each in assessments[..at] {
+      if each.is_ruled_out(study.needless_halt_limit) {
+        text.contains(ruled_out_line(study.plans[earlier]))
+      }
+    }
+
     if assessment.is_ruled_out(study.needless_halt_limit) {
-      text.add(
-        "  Plan \"{study.plans[at].name}\" is ruled out: it is too likely to halt needlessly.\n"
-      )
+      text.add(ruled_out_line(study.plans[at]))
     }
   }
 
   text
+}
+
+fn ruled_out_line(plan: Plan) -> Text {
+  "  Plan \"{plan.name}\" is ruled out: it is too likely to halt needlessly.\n"
 }
 
 fn cars_text(cars: Cars) -> Text {
