@@ -254,11 +254,8 @@ pub proof fn passed_over_plan_changes_nothing(
   }
 
   if mildest(longer, limit) returns some(after) {
-    prove after != added
     prove identical(longer[after], shorter[unmoved(after, added)])
-    prove every at, each in shorter { each.cars_updated <= longer[after].cars_updated } by {
-      prove identical(longer[moved(at, added)], each)
-    }
+    prove every at, each in shorter { each.cars_updated <= longer[after].cars_updated }
   }
 
   // Each is as good as any there, so neither comes first.
