@@ -21,13 +21,27 @@ and the average number of affected cars that get the update. It ends with a comp
     Mildest worst case: plan "everyone"
 
 Only the plans that update the most cars compete, counting those that each updates if it never
-halts, whichever builds they come from. That's usually the whole fleet, but a lone plan always wins.
-Any other plan is passed over, even if it's one car short, and is never recommended or named in a
-tie. The verdict ends with a line for each, in the study's order, that says how many fewer cars it
-updates than the recommended plan:
+halts, whichever builds they come from. That's usually the whole fleet, but a lone plan always
+competes. Any other plan is passed over, even if it's one car short, and is never recommended or
+named in a tie. The verdict has a line for each, in the study's order, that says how many fewer cars
+it updates than the most:
 
     Mildest worst case: plan "everyone"
       Plan "one car" is passed over: it updates 99,999 cars fewer.
+
+A study may set a `needless_halt_limit`. A plan whose chance of a needless halt is above it is ruled
+out, and one that's exactly at it isn't. A plan that's ruled out keeps its section and its row, but
+however mild it is, it's never recommended or named in a tie. The verdict then starts with the
+limit, which is rounded even with `--exact`, and ends with a line for each such plan, in the study's
+order:
+
+    Limit on a needless halt: 1.000%
+    Mildest worst case: plan "halt at 12"
+      Plan "halt at 8" is ruled out: it is too likely to halt needlessly.
+
+If all the plans that update the most cars are ruled out, the second line is
+`No plan is recommended.`, and the exit code is still 0. A plan that updates fewer is still passed
+over, even if it's within the limit.
 
 `--exact` adds each figure's fraction, which can have thousands of digits. The exit code is 1 for a
 mistake in the study, 2 for a bad command line or an unreadable file, and 3 if output was lost.
@@ -46,6 +60,8 @@ too long. It can't be used with `--exact`. The report is the same, with one more
   and likewise for chances at both ends. A plan's worst fault is the first whose average prints
   highest. Competitors whose worst cases print the same tie, and the one whose needless halt prints
   lowest wins, and then the first listed.
+- **A needless halt and its limit are compared as both are printed.** So 1.0004% is within 1%, and
+  `<0.001%` is above 0%.
 
 It keeps a lower bound on the chance of each outcome, as a whole number that's only ever rounded
 down, and drops the outcomes that round to nothing. An upper bound is what's left by the lower bound
@@ -58,6 +74,7 @@ scenario is worked out in exact fractions.
 ```json
 {
   "fleet": {"new": 9000, "old": 1000},
+  "needless_halt_limit": "1%",
   "reporting": {
     "fault_chance": "20%",
     "false_chance": "1/5000",
@@ -75,6 +92,8 @@ scenario is worked out in exact fractions.
 ```
 
 - **fleet** counts the cars of each build.
+- **needless_halt_limit** is optional, and is the highest chance of a needless halt that a
+  recommended plan may have. It's written like any other chance, and null counts as left out.
 - **reporting.** An updated car reports at most once: with `fault_chance` if it has the fault, and
   otherwise with `false_chance`. `delays` says how many whole days after the update reports arrive.
   Its shares have to total exactly one.
@@ -161,12 +180,16 @@ draws and chances is about exact fractions, and the next section covers `--large
 - The builds that are found to be out of the early waves' reach are exactly those that no wave on
   the first day can draw from. Each comes with the first wave that can, if there is one.
 - Every plan is assessed against every fault. No plan updates more cars than the one that's picked,
-  and given the figures, none that updates as many has a milder worst case. A tie goes to the plan
-  that's least likely to halt needlessly, and then to the first.
-- Two plans tie exactly if they update as many cars and their worst cases are equal. Adding a plan
-  that updates fewer cars than another, anywhere in the list, changes neither the plan that's picked
-  nor those that tie with it. That the verdict names each tie, and each plan that's passed over, is
-  only tested.
+  and given the figures, none that updates as many has a milder worst case, unless it's ruled out. A
+  tie goes to the plan that's least likely to halt needlessly, and then to the first.
+- A plan is ruled out exactly if there's a limit, and its chance of a needless halt is above it.
+  Such a plan is never picked, and the verdict has a line for each. A plan is picked unless all
+  those that update the most cars are ruled out. A limit changes none of a plan's figures. That
+  line's wording, and that the text above the verdict stays the same, are only tested.
+- Two plans tie exactly if they update as many cars, neither is ruled out and their worst cases are
+  equal. Adding a plan that updates fewer cars than another, anywhere in the list, changes neither
+  which plan is picked, if any, nor those that tie with it. That the verdict names the plan that's
+  picked, just its ties, and each plan that's passed over, is only tested.
 
 Checked on every run, so that the command panics before it prints a report that breaks them:
 - No wave is likelier to start than the one before it, so no halt has a negative chance.
@@ -178,8 +201,9 @@ Only tested:
   They're compared, as exact fractions, with two models that play out every history of a small
   fleet, and with textbook formulas on larger waves. Other tests check that reports which are too
   late change nothing, and that slower reports or a higher threshold never spare a car.
-- Reading the study, a rounded figure's digits, and writing the report. The proofs stop before the
-  report, so test/whole_report.py compares every word of 300 reports with a model's.
+- Reading the study, a rounded figure's digits, and writing the report. The proofs say almost
+  nothing of the report, so test/whole_report.py compares every word of 600 reports with a model's.
+  Half of them have a limit.
 
 ### How far the bounds are proved
 
@@ -192,8 +216,8 @@ proved:
   falls just where a halt was found to be possible. Finding those is only tested, and so is when an
   average is 0.
 - The values that faults and plans are compared on are in the order of the rounded figures, with 0
-  below `<0.01` and likewise for chances. What's proved above about the plan that's picked and its
-  ties holds for those values.
+  below `<0.01` and likewise for chances. What's proved above about the plan that's picked, its
+  ties and the plans that are ruled out holds for those values, with the limit as printed too.
 - To bound a wave's chance of starting, one draw is asked for from each earlier wave, with that
   wave's number of cars and just the reports that arrive before the later wave's day.
 - Two steps in the bounds' arithmetic only round down: turning a chance into a whole number, and
@@ -206,7 +230,7 @@ Only tested:
 - The chances of how many affected cars a draw takes, and how the draws are put together. On small
   studies, the bounds are compared with exact fractions, and so is what's found to be possible.
 - The printed figures, against exact fractions on waves of up to 400 cars, and against every word of
-  the model's 300 reports. At full size, they're compared with five reports from the owner, and one
+  the model's 600 reports. At full size, they're compared with seven reports from the owner, and one
   chance at each fleet size with a model in floating point.
 - The limits of 10 s and a minute, by test/large_size.py.
 
