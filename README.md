@@ -159,37 +159,40 @@ There's no warning about large waves. After 10 s, the command just says that it'
 
 ## What's proved, and what's tested
 
-Proved, for every input on which the command doesn't panic or run out of memory. What's said here of
-draws and chances is about exact fractions, and the next section covers `--large`.
-- A plan takes a wave only if enough of its builds' cars are still waiting, however the earlier
-  draws fell. So no plan needs to update a car twice. It keeps each wave just as it was given.
-- To work out a wave's chance of starting, one draw is asked for from each earlier wave. Each has
-  that wave's number of cars, and their chance of reporting times exactly the share of reports that
-  arrives before the later wave's day. No report counts if there are too few cars to halt it.
-  That each draw is then made at those odds, and from the right builds, is only tested. So it takes
-  tests as well to show that a late report can't stop a wave.
+The proofs cover some rules that the figures obey, and how a plan is picked from them. **The figures
+themselves, and what the report says, are only tested.** That includes the verdict: that it uses the
+study's limit, and that it names the plan that's picked, just its ties, and just the plans that are
+passed over or ruled out.
+
+These are proved for every input on which the command doesn't panic or run out of memory. What's
+said of draws and chances is about exact fractions, and the next section covers `--large`.
+- No plan needs to update a car twice. A plan takes a wave only if enough of its builds' cars are
+  still waiting, however the earlier draws fell, and it keeps the wave just as it was given.
+- A report can stop only a wave that starts after it arrives. Part of this is proved: each earlier
+  wave's draw is given the right number of cars, and odds that count just the reports that are in
+  time (or none, if there are too few cars to cause a halt). That the draw is then made at those
+  odds, and from the right builds, is only tested.
 - The first wave is certain to start. Each later halt is exactly the fall in the chance of starting
   from one wave to the next, and finishing is the last wave's chance. Together they total one.
   The chance of a needless halt is exactly that of not finishing when there's no fault.
 - No wave's chance of starting is above one, and no more affected cars are reached on average than
   the plan updates. These are only upper bounds, which a figure that's too low would also meet.
-- The recurrences that speed up a last draw give exactly what drawing car by car means.
+- The shortcut that speeds up a large draw gives exactly what drawing car by car would.
 - Adding, multiplying, comparing and reducing fractions is exact.
 - A chance is rounded to something that reads as 0% or 100% only if it's exactly that, and an
   average to something that reads as 0 only if it's 0.
 - The builds that are found to be out of the early waves' reach are exactly those that no wave on
   the first day can draw from. Each comes with the first wave that can, if there is one.
-- Every plan is assessed against every fault. No plan updates more cars than the one that's picked,
-  and given the figures, none that updates as many has a milder worst case, unless it's ruled out. A
-  tie goes to the plan that's least likely to halt needlessly, and then to the first.
+- Every plan is assessed against every fault, and a limit changes none of its figures.
 - A plan is ruled out exactly if there's a limit, and its chance of a needless halt is above it.
-  Such a plan is never picked, and the verdict has a line for each. A plan is picked unless all
-  those that update the most cars are ruled out. A limit changes none of a plan's figures. That
-  line's wording, and that the text above the verdict stays the same, are only tested.
+  Such a plan is never picked. Some plan is picked unless all those that update the most cars are
+  ruled out.
+- No plan updates more cars than the one that's picked. Given the figures, none that updates as many
+  has a milder worst case, unless it's ruled out.
 - Two plans tie exactly if they update as many cars, neither is ruled out and their worst cases are
-  equal. Adding a plan that updates fewer cars than another, anywhere in the list, changes neither
-  which plan is picked, if any, nor those that tie with it. That the verdict names the plan that's
-  picked, just its ties, and each plan that's passed over, is only tested.
+  equal. A tie goes to the plan that's least likely to halt needlessly, and then to the first.
+- Adding a plan that updates fewer cars than another, anywhere in the list, changes neither which
+  plan is picked, if any, nor those that tie with it.
 
 Checked on every run, so that the command panics before it prints a report that breaks them:
 - No wave is likelier to start than the one before it, so no halt has a negative chance.
@@ -201,30 +204,29 @@ Only tested:
   They're compared, as exact fractions, with two models that play out every history of a small
   fleet, and with textbook formulas on larger waves. Other tests check that reports which are too
   late change nothing, and that slower reports or a higher threshold never spare a car.
-- Reading the study, a rounded figure's digits, and writing the report. The proofs say almost
-  nothing of the report, so test/whole_report.py compares every word of 600 reports with a model's.
-  Half of them have a limit.
+- Reading the study, a rounded figure's digits, and writing the report, including that a limit
+  changes nothing above the verdict. test/whole_report.py compares every word of 600 reports with a
+  model's. Half of them have a limit.
 
 ### How far the bounds are proved
 
-**That the bounds hold the exact figures is tested, and not proved.** What follows from that is
-proved:
-- If they do, no chance or average that's picked from them rounds to more than 0.51 of a last digit
-  from the exact one. The only other figures that are ever used are the exact ones.
-- Before rounding, no halt has a negative chance, and halting and finishing total exactly one.
-- The chance that's picked for a wave to start is zero just if it was found that it can't start, and
-  falls just where a halt was found to be possible. Finding those is only tested, and so is when an
+**That the exact figures lie within the bounds is tested, and not proved.** These are proved:
+- If they do lie within them, no chance or average is rounded to more than 0.51 of a last digit from
+  the exact one. Where the bounds are too far apart for that, the exact figures are used.
+- Before rounding, the chances of halting and finishing total exactly one.
+- A wave's chance of starting is set to zero just if it was found that it can't start, and falls
+  just where a halt was found to be possible. Finding those is only tested, and so is when an
   average is 0.
-- The values that faults and plans are compared on are in the order of the rounded figures, with 0
-  below `<0.01` and likewise for chances. What's proved above about the plan that's picked, its
-  ties and the plans that are ruled out holds for those values, with the limit as printed too.
-- To bound a wave's chance of starting, one draw is asked for from each earlier wave, with that
-  wave's number of cars and just the reports that arrive before the later wave's day.
+- Faults and plans are compared in the order of their rounded figures, with 0 below `<0.01` and
+  likewise for chances. What's proved above about the plan that's picked, its ties and the plans
+  that are ruled out holds for the rounded figures and the rounded limit.
+- Each earlier wave's draw is given the right number of cars, and odds that count just the reports
+  that are in time.
 - Two steps in the bounds' arithmetic only round down: turning a chance into a whole number, and
   mixing the chances of counts, which is how reports are added up.
 
-Checked on every run: no more affected cars are reached on average than the fault affects, or than
-the plan updates.
+Checked on every run: no halt has a negative chance, and no more affected cars are reached on
+average than the fault affects, or than the plan updates.
 
 Only tested:
 - The chances of how many affected cars a draw takes, and how the draws are put together. On small
