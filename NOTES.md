@@ -1,10 +1,7 @@
 # Notes
 
 ## Open questions about the spec
-- If every plan that updates the most cars is ruled out, should a plan that updates fewer, and is
-  within the limit, be recommended? Today it isn't: it's still passed over, and no plan is
-  recommended. That keeps rule 6, and stops a plan of one car, which can never halt, from winning
-  under a tight limit. Striking out the ruled-out plans by hand would recommend it.
+None.
 
 ## Rules that must always hold
 1. No car is updated twice.
@@ -30,6 +27,7 @@
 - `--large` never samples or guesses, and a study always gives the same report. It answers every
   study that's answered without it, and takes longer where it can't quickly be sure of a figure.
 - With `--large`, `0%`, `100%` and an average of `0` appear just where they do without it.
+- Every time limit is for four cores.
 - With `--large`, waves of 1%, 5%, 25% and the rest, two plans, three faults and a threshold of up
   to 1,000 take at most 10 s for 100,000 cars and a minute for a million, even if the first two
   waves draw only from some builds.
@@ -40,8 +38,9 @@
 - The early waves are those on the plan's first day. Any chance of being drawn counts as reach. Each
   build that they miss is named with the first wave that can reach it.
 - A needless halt is a halt when the update has no fault.
-- No plan is recommended just when all those that update the most cars are ruled out. The others are
-  still named as passed over, with how many cars they fall short of the most.
+- No plan is recommended just when all those that update the most cars are ruled out, even if a
+  shorter plan is within the limit. The others are still named as passed over, with how many cars
+  they fall short of the most.
 - A plan that's both passed over and ruled out gets both lines.
 - A plan's worst case is the fault that reaches the most affected cars on average.
 - Cars that a fault doesn't affect still send false reports, and those count toward a halt.

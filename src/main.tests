@@ -263,6 +263,26 @@ test "a plan that stops short doesn't win because the fuller ones are ruled out"
   })
 }
 
+test "nor does one that's within the limit, and only one car short" with scenarios {
+  with_tool(() => {
+    plans = [plan_of("careful", ["4", "15"], halt_at: 2), plan_of("jumpy", ["4", `"rest"`])]
+    study = study_of(plans).replace(`"new": 6, "old": 4`, `"old": 20`).replace("10%", "1%")
+    ending = `
+      Worst cases
+        plan     worst fault  cars reached  needless halt
+        careful  charging             8.69         0.059%
+        jumpy    charging             5.00         3.940%
+
+      Limit on a needless halt: 1.000%
+      No plan is recommended.
+        Plan "careful" is passed over: it updates 1 car fewer.
+        Plan "jumpy" is ruled out: it is too likely to halt needlessly.
+      `
+    result = run_command("-", input: with_limit(study, `"1%"`))
+    expect result.exit_code == 0 and result.stdout.ends_with("\n{ending}\n")
+  })
+}
+
 // Plans that differ only in their thresholds, which go from 1 to `count`.
 fn thresholds(count: Size, first_wave: Str) -> List<Text> {
   List.filled_by(count, at => plan_of("halt at {at + 1}", [first_wave, `"rest"`], at + 1))
