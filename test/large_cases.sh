@@ -1,9 +1,14 @@
 #!/bin/sh
-# Each study in large_cases/ has the report that the owner gave for it with --large.
+# Each study in large_cases/ has the report that the owner gave for it with --large, and takes under
+# 10 s.
 set -eu
 
 for study in "$(dirname "$0")"/large_cases/*.json; do
-  "$PROGRAM" --large "$study" > out 2> err
+  timeout 10 "$PROGRAM" --large "$study" > out 2> err || {
+    echo "$(basename "$study") ended with $?, where 124 means that it took too long"
+    cat err
+    exit 1
+  }
   diff "${study%.json}.txt" out
   diff /dev/null err
 done
