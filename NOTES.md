@@ -31,6 +31,10 @@ None.
 - With `--large`, waves of 1%, 5%, 25% and the rest, two plans, three faults and a threshold of up
   to 1,000 take at most 10 s for 100,000 cars and a minute for a million, even if the first two
   waves draw only from some builds.
+- With `--large`, take a million cars, waves of 5,000 and 25,000 in each of two regions, then
+  250,000 and the rest, and a threshold of about 1,000. Whatever the delays, one plan and one fault
+  take at most 10 s, and two plans and three faults a minute, if the reports expected before each
+  wave are under half the threshold or over one and a half times it.
 - Without `--large`, the warning about large waves and the notice after 10 s end with
   "; try --large". With it, there's no warning, and the notice is just "still working".
 - A wave reaches only the builds that it draws from, and takes in all or none of each earlier wave's

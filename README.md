@@ -66,8 +66,9 @@ too long. It can't be used with `--exact`. The report is the same, with one more
 It keeps a lower bound on the chance of each outcome, as a whole number that's only ever rounded
 down, and drops the outcomes that round to nothing. An upper bound is what's left by the lower bound
 on the opposite outcome. For a million cars, the two were under 0.000001 cars apart. Whether a halt
-can happen at all is decided by counting cars. If a scenario's bounds can't settle a figure, that
-scenario is worked out in exact fractions.
+can happen at all is decided by counting cars. Where the reports expected before a wave are far from
+the threshold, Chernoff's bound takes the place of the draws. If a scenario's bounds can't settle a
+figure, that scenario is worked out in exact fractions.
 
 ## The study
 
@@ -149,8 +150,13 @@ time is by the clock on four shared cores, and then in total over the cores.
 A million cars took up to 650 MB. Lower thresholds and rarer faults are far quicker: each study in
 test/large_cases takes 0.3 s or less. What still takes long:
 - Many large waves, or thresholds far above 1,000.
-- Separate trials that each have several large waves, and both affected and unaffected cars, if a
-  wave before the last brings them together.
+- Rollouts by region whose halt is in doubt. That's separate trials that each have several large
+  waves, and both affected and unaffected cars, if a wave before the last brings them together.
+  **The delays bear on the time,** since a region's waves are slow to join if different shares of
+  their reports are in time. With a `fault_chance` of 0.75%, test/large_cases/by-region.json takes
+  9 s, but 0.6 s if its last delay is 10 days in place of 12. With a threshold of about 1,000, they
+  take under 0.1 s whatever the delays, if the reports expected before each wave are under half the
+  threshold or over one and a half times it.
 - Larger fleets. The second row takes 35 s and 2 GB for ten million cars. Beyond that, the bounds on
   an average can be more than 0.0001 apart. If they then round differently, it takes exact
   fractions, and so as long as it would without the option.
@@ -231,9 +237,11 @@ average than the fault affects, or than the plan updates.
 Only tested:
 - The chances of how many affected cars a draw takes, and how the draws are put together. On small
   studies, the bounds are compared with exact fractions, and so is what's found to be possible.
+- That Chernoff's bound holds for these draws. src/doubt.stet gives the reason, and on small studies
+  it's compared with exact fractions.
 - The printed figures, against exact fractions on waves of up to 400 cars, and against every word of
-  the model's 600 reports. At full size, they're compared with seven reports from the owner, and one
+  the model's 600 reports. At full size, they're compared with the owner's reports, and one
   chance at each fleet size with a model in floating point.
-- The limits of 10 s and a minute, by test/large_size.py.
+- The limits of 10 s and a minute, by test/large_size.py and test/large_regions.py.
 
 The gate needs python3, for the Python scripts in test/.

@@ -4,6 +4,7 @@
 // upper bound is what's left by a lower bound on the opposite outcome.
 
 import ./bounded_pool { BoundedPool }
+import ./doubt { Forecast, forecast }
 import ./fleet { BuildNames }
 import ./fraction { Fraction }
 import ./plan { Plan }
@@ -33,6 +34,8 @@ pub fn bounds_of(plan: Plan, affected: BuildNames, reporting: Reporting) -> List
     } else if waves[at - 1].starts.low == 0 {
       // The wave before had next to no chance, and this one has no more.
       (waves[at - 1].starts, Bounds { low: 0, high: min(waves[at - 1].starts.high, share.high) })
+    } else if beyond_doubt(forecast(plan, at, shares, reporting), share) is some(bounds) {
+      bounds
     } else {
       pools = pools_before(plan, at, sources, affected, reporting)
       combine(pools, plan, sources[at], affected, share)
@@ -42,6 +45,17 @@ pub fn bounds_of(plan: Plan, affected: BuildNames, reporting: Reporting) -> List
   }
 
   waves
+}
+
+// Returns a wave's `starts` and `reaches`, if the chance that its forecast is wrong is within the
+// least weight. `share` is what the second would be if nothing halted.
+fn beyond_doubt(expected: Forecast, share: Bounds) -> (Bounds, Bounds)? {
+  if expected.halvings < 62 { return none }
+  if expected.starts {
+    (Bounds { low: certain - 1, high: certain }, Bounds { ..share, low: max(share.low - 1, 0) })
+  } else {
+    (Bounds { low: 0, high: 1 }, Bounds { low: 0, high: min(share.high, 1) })
+  }
 }
 
 fn around(chance: Fraction) -> Bounds {

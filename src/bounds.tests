@@ -1,8 +1,8 @@
 import big
 import random
 import ./fraction { nat }
-import ./rollout { follow }
-import ./samples { Scenario, random_scenario }
+import ./rollout { Outcome, follow }
+import ./samples { Scenario, builds_of, fleet_of, random_scenario, same_day_reports }
 
 fn check_holds(low: i128, exact: Fraction, high: i128) {
   expect in_weights(low).compare(exact) <= 0 and exact.compare(in_weights(high)) <= 0
@@ -12,8 +12,10 @@ fn check_holds(low: i128, exact: Fraction, high: i128) {
 test "the bounds hold the exact figures, and are close together" (seed: u32) {
   var rng = random.new(seed)
   Scenario { plan, affected, reporting } = random_scenario(edit rng, each(2, 8), each(2, 7))
-  exact = follow(plan, affected, reporting)
-  waves = bounds_of(plan, affected, reporting)
+  check_all_hold(plan, follow(plan, affected, reporting), bounds_of(plan, affected, reporting))
+}
+
+fn check_all_hold(plan: Plan, exact: Outcome, waves: [WaveBounds]) {
   var starts = exact.endings.finish(), low = i128(0), high = i128(0)
   for at, wave in reverse waves {
     check_holds(wave.starts.low, starts, wave.starts.high)
@@ -28,4 +30,38 @@ test "the bounds hold the exact figures, and are close together" (seed: u32) {
 
 fn in_weights(weight: i128) -> Fraction {
   Fraction { numerator: big.Integer.from_i128(weight).magnitude, denominator: nat(certain) }
+}
+
+test "a forecast is wrong no more often than it says" (seed: u32) {
+  var rng = random.new(seed)
+  Scenario { plan, affected, reporting } = random_scenario(edit rng, each(4, 16), each(2, 7))
+  shares = affected_shares(plan, sources_of(plan), affected)
+  endings = follow(plan, affected, reporting).endings
+  var starts = endings.finish()
+  for at in reverse 0..plan.waves.size {
+    expected = forecast(plan, at, shares, reporting)
+    wrong = if expected.starts { starts.opposite() } else { starts }
+    expect wrong.numerator.shl(expected.halvings).compare(wrong.denominator) <= 0
+    starts = starts.add(endings.halt_before(at))
+  }
+}
+
+test "the bounds hold on both sides of where a forecast is beyond doubt" {
+  // From 300 cars, the averages are 3, 4.5, 6, 90, 93 and 96 reports.
+  (percent, halt_at, is_sure) = each(
+    (2, 100, true),
+    (3, 100, true),
+    (4, 100, false),
+    (60, 3, false),
+    (62, 3, true),
+    (64, 3, true),
+  )
+
+  var plan = Plan("two waves", halt_at, fleet_of([400, 400]))
+  plan.add_wave(0, builds_of("ab"), :exactly(300))
+  plan.add_wave(1, builds_of("ab"), :rest)
+  (affected, reporting) = (builds_of("a"), same_day_reports(Fraction.of(percent, 100)))
+  expected = forecast(plan, 1, [Fraction.of(1, 2)], reporting)
+  expect (beyond_doubt(expected, around(Fraction.of(1, 2))) is not none) == is_sure
+  check_all_hold(plan, follow(plan, affected, reporting), bounds_of(plan, affected, reporting))
 }

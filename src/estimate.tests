@@ -2,8 +2,7 @@ import random
 import ./bounds { Bounds }
 import ./figures { average_cars, percent }
 import ./possible { Possible }
-import ./reporting { DelayShare, Delays }
-import ./samples { Scenario, builds_of, fleet_of, random_scenario }
+import ./samples { Scenario, builds_of, fleet_of, random_scenario, same_day_reports }
 
 // A figure may print as anything within a hundredth of a last digit of it would, but has to be none
 // or certain just if the exact one is.
@@ -36,9 +35,7 @@ fn daily(fleet: [Int], sizes: [Int], fault_chance: Fraction) -> Scenario {
     plan.add_wave(day, builds_of("ab"), :exactly(cars)) catch _ { panic("there are enough cars") }
   }
 
-  delays = Delays([DelayShare { days: 0, share: Fraction.of(1) }]) catch _ { panic("it's all") }
-  reporting = Reporting { fault_chance, false_chance: Fraction.of(0), delays }
-  Scenario { plan, affected: builds_of("a"), reporting }
+  Scenario { plan, affected: builds_of("a"), reporting: same_day_reports(fault_chance) }
 }
 
 fn printed(scenario: Scenario) -> Text {

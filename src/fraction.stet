@@ -134,6 +134,18 @@ pub fn Fraction.mul(self, other: Fraction) -> Fraction {
   }
 }
 
+// Returns one minus this, which is a chance.
+pub fn Fraction.opposite(self) -> Fraction {
+  numerator = @denominator.checked_sub(@numerator) else panic("a chance is at most one")
+  Fraction { numerator, denominator: @denominator }
+}
+
+// Rounds down a value that's no more than a count of cars.
+pub fn Fraction.floor(self) -> Int {
+  division = @numerator.div_rem(@denominator) else panic("a denominator isn't zero")
+  Int(division.quotient.to_u64() else panic("a count of cars fits in an Int"))
+}
+
 // Returns the same value in lowest terms.
 pub fn Fraction.reduced(self) -> Fraction {
   claim result.is_ratio(@numerator.value(), @denominator.value())

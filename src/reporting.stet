@@ -73,6 +73,11 @@ pub data Reporting { fault_chance: Chance, false_chance: Chance, delays: Delays 
 // The weights of a car's report having arrived, and of its not having arrived or never being sent.
 pub data Odds { heard: Nat, silent: Nat }
 
+// Returns the chance that the car is heard from.
+pub fn Odds.chance(self) -> Fraction {
+  Fraction { numerator: @heard, denominator: @heard.add(@silent) }
+}
+
 pub spec fn Odds.total(self) -> Int { @heard.value() + @silent.value() }
 
 // The weight of some number of reports from this car and some others, given the others' weights for

@@ -21,6 +21,12 @@ pub fn builds_of(letters: Str) -> BuildNames {
   Set.of(letters.char_list().map(letter => "{letter}"))
 }
 
+// Only affected cars report, and with no delay.
+pub fn same_day_reports(fault_chance: Fraction) -> Reporting {
+  delays = Delays([DelayShare { days: 0, share: Fraction.of(1) }]) catch _ { panic("it's all") }
+  Reporting { fault_chance, false_chance: Fraction.of(0), delays }
+}
+
 pub data Scenario { plan: Plan, affected: BuildNames, reporting: Reporting }
 
 // Returns a rollout whose waves have up to `most_cars` each, and whose chances are multiples of

@@ -28,10 +28,7 @@ pub fn Spread.only(count: Int) -> Spread { Spread { first: count, weights: [cert
 
 // The reports from one car.
 pub fn Spread.one_car(odds: Odds) -> Spread {
-  denominator = odds.heard.add(odds.silent)
-  silent = weight_of(Fraction { numerator: odds.silent, denominator })
-  heard = weight_of(Fraction { numerator: odds.heard, denominator })
-  Spread { first: 0, weights: [silent, heard] }
+  Spread { first: 0, weights: [weight_of(odds.chance().opposite()), weight_of(odds.chance())] }
 }
 
 pub fn Spread.last(self) -> Int { @first + @weights.size - 1 }
