@@ -2,6 +2,7 @@ import random
 import ./bounds { Bounds }
 import ./figures { average_cars, percent }
 import ./possible { Possible }
+import ./reporting { DelayShare, Delays }
 import ./samples { Scenario, builds_of, fleet_of, random_scenario, same_day_reports }
 
 // A figure may print as anything within a hundredth of a last digit of it would, but has to be none
@@ -72,4 +73,39 @@ test "bounds are used if they round alike, or are within the allowance" {
 fn settles(low: Int, high: Int) -> Bool {
   step = nat(certain / 100_000)
   average_within(nat(low).mul(step), nat(high).mul(step)) is not none
+}
+
+// Waves of 1%, 5%, 25% and the rest, with a halt at 100 reports. The delays are random, and the
+// chances put one of the waves anywhere from sure to start to sure not to.
+fn very_large(edit rng: random.Rng) -> Scenario {
+  hundredth = if rng.below(2) == 0 { 1_000_000 } else { 1 + rng.below(1_000_000) }
+  var plan = Plan("very large", 100, fleet_of([100 * hundredth]))
+  for (day, percent) in [(0, 1), (3, 5), (7, 25), (14, 69)] {
+    plan.add_wave(day, builds_of("a"), :exactly(percent * hundredth)) catch _ { panic("it's 100%") }
+  }
+
+  shares =
+    [1, 9, 90].map(percent => DelayShare { days: rng.below(16), share: Fraction.of(percent, 100) })
+  reports = rng.below([1_000, 5_000, 25_000][rng.below(3)])
+  reporting = Reporting {
+    fault_chance: Fraction.of(reports, 25_000 + 100 * hundredth),
+    false_chance: Fraction.of(0),
+    delays: Delays(shares) catch _ { panic("it's 100%") },
+  }
+
+  Scenario { plan, affected: builds_of("a"), reporting }
+}
+
+// Bounds that are further apart may happen to round alike, but not for every chance near this one.
+test "up to 100 million cars, the bounds are close enough to settle any average" (seed: u32) {
+  var rng = random.new(seed)
+  Scenario { plan, affected, reporting } = very_large(edit rng)
+  waves = bounds_of(plan, affected, reporting)
+  var apart = i128(0)
+  for at, wave in waves {
+    apart += i128(wave.reaches.high - wave.reaches.low) * plan.waves[at].cars
+  }
+
+  expect apart <= certain / 10_000
+  expect outcome_within(plan, waves) is not none
 }
