@@ -5,7 +5,7 @@
 import parallel
 import ./fleet { Cars }
 import ./fraction { Fraction }
-import ./hits { hits }
+import ./hits { heard_from, hits }
 import ./last_draw { Draw }
 import ./plan { Positive }
 import ./reporting { Odds, WaveOdds }
@@ -121,7 +121,7 @@ fn reports_by_affected(
 // Returns the reports from each number of like cars, from `fewest` to `most`.
 fn reports_by_cars(odds: Odds, fewest: Cars, most: Cars, halt_at: Positive) -> List<Spread> {
   one_car = Spread.one_car(odds)
-  var spreads: List<Spread> = [one_car.repeated(fewest, halt_at)]
+  var spreads: List<Spread> = [one_of([heard_from(fewest, odds)], halt_at)]
   for at in 0..most - fewest { spreads.push(spreads[at].plus(one_car, halt_at)) }
   spreads
 }

@@ -1,11 +1,15 @@
-// Lower bounds on how many affected cars a draw without replacement takes.
+// Lower bounds on how many affected cars a draw without replacement takes, and on how many like
+// cars are heard from.
 //
 // Each count's chance is a simple ratio times its neighbor's. So the chances are first bounded
 // relative to the likeliest count's, and their lower bounds are then divided by an upper bound on
-// their total.
+// their total. What's lost to rounding grows with the number of likely counts, and not with the
+// number of cars.
 
+import big { Nat }
 import ./fleet { Cars }
 import ./fraction { Fraction, nat }
+import ./reporting { Odds }
 import ./spread { Spread, Weight, certain, trimmed, weight_of }
 
 // Returns the spread of the affected cars among `cars` that are drawn from `waiting`. It leaves out
@@ -15,8 +19,20 @@ pub fn hits(waiting: Cars, affected: Cars, cars: Cars, least: Weight) -> Spread 
 
   likeliest = Int((i128(cars) + 1) * (i128(affected) + 1) / (i128(waiting) + 2))
   unaffected = waiting - affected
-  more = slope_from(likeliest, affected, unaffected, cars)
-  fewer = slope_from(cars - likeliest, unaffected, affected, cars)
+  more = slope_of_draw(likeliest, affected, unaffected, cars)
+  fewer = slope_of_draw(cars - likeliest, unaffected, affected, cars)
+  spread_around(likeliest, fewer, more, least)
+}
+
+// Returns the spread of the reports from `cars` cars that all have these odds.
+pub fn heard_from(cars: Cars, odds: Odds) -> Spread {
+  likeliest = min(odds.chance().mul(Fraction.of(cars + 1)).floor(), cars)
+  more = slope_of_reports(likeliest, odds.heard, odds.silent, cars)
+  fewer = slope_of_reports(cars - likeliest, odds.silent, odds.heard, cars)
+  spread_around(likeliest, fewer, more, least: 1)
+}
+
+fn spread_around(likeliest: Cars, fewer: Slope, more: Slope, least: Weight) -> Spread {
   scale = i128(certain) * certain / (fewer.most_total + certain + more.most_total)
   relative = fewer.weights.reversed() + [certain] + more.weights
   weights: List<Weight> = relative.map(weight => Int(scale * weight / certain))
@@ -27,17 +43,34 @@ pub fn hits(waiting: Cars, affected: Cars, cars: Cars, least: Weight) -> Spread 
 // for the nearest of them, and `most_total` is an upper bound on the total of them all.
 data Slope { weights: List<Weight>, most_total: i128 }
 
-// Follows the chance of drawing more and more cars of one kind, from a count where it stops rising.
-fn slope_from(likeliest: Cars, of_kind: Cars, others: Cars, cars: Cars) -> Slope {
-  highest = min(of_kind, cars)
+// Follows the chance of drawing more and more cars of one kind.
+fn slope_of_draw(likeliest: Cars, of_kind: Cars, others: Cars, cars: Cars) -> Slope {
+  slope_from(likeliest, min(of_kind, cars), count => {
+    ratio_of(of_kind - count, cars - count, count + 1, others - (cars - count) + 1)
+  })
+}
+
+// Follows the chance that more and more cars do one thing, at odds of `does` to `does_not`.
+fn slope_of_reports(likeliest: Cars, does: Nat, does_not: Nat, cars: Cars) -> Slope {
+  slope_from(likeliest, cars, count => weight_of(Fraction {
+    numerator: does.mul(nat(cars - count)),
+    denominator: does_not.mul(nat(count + 1)),
+  }))
+}
+
+// Follows a count's chance up to `highest`, from where it stops rising. `ratio_after` gives the
+// next count's chance over a count's own, rounded down. That ratio has to fall as the count rises.
+fn slope_from(likeliest: Cars, highest: Cars, ratio_after: fn(Cars) -> Weight) -> Slope {
   var weights = List<Weight>(), most_total = i128(0), low = certain, high = certain
   for count in likeliest..highest {
-    ratio = ratio_of(of_kind - count, cars - count, count + 1, others - (cars - count) + 1)
+    ratio = ratio_after(count)
     low = Int(i128(low) * ratio / certain)
     high = min(Int(i128(high) * (ratio + 1) / certain) + 1, high)
     if low == 0 {
-      // None of the counts that remain is likelier than this one.
-      return Slope { weights, most_total: most_total + i128(high) * (highest - count) }
+      // The counts that remain fall at least as fast as this one did, so they're within a geometric
+      // series.
+      remaining = i128(high) * certain / (certain - (ratio + 1)) + 1
+      return Slope { weights, most_total: most_total + remaining }
     }
 
     weights.push(low)

@@ -133,13 +133,3 @@ pub fn Spread.plus(self, other: Spread, cap: Int) -> Spread {
 
   mixture(parts, cap)
 }
-
-// Returns the spread of the sum of `times` independent counts like this one.
-pub fn Spread.repeated(self, times: Int, cap: Int) -> Spread {
-  require times >= 0
-
-  if times == 0 { return Spread.only(0) }
-  half = @repeated(times / 2, cap)
-  doubled = half.plus(half, cap)
-  if times % 2 == 0 { doubled } else { doubled.plus(self, cap) }
-}

@@ -1,5 +1,3 @@
-import ./tally { Tally }
-
 const half = certain / 2
 const quarter = certain / 4
 
@@ -18,24 +16,4 @@ test "weights are rounded down, and those that round to nothing are dropped" {
   expect nothing.weights.is_empty() and nothing.plus(faint, 99).weights.is_empty()
   expect mixture([Part { weight: half, shift: 1, spread: faint }], 99)
     == Spread { first: 7, weights: [1] }
-}
-
-test "many cars' reports are never above their exact chances, and little is lost" (
-  heard: u8,
-  silent: u8,
-  cars: u8,
-  extra_reports: u8,
-) {
-  odds = Odds { heard: nat(heard), silent: nat(Int(silent) + Int(heard == 0)) }
-  cap = extra_reports % 40 + 1
-  var exact = Tally.no_reports(cap)
-  for _ in 0..cars { exact = exact.mul(Tally.one_car(cap, odds)) }
-  whole = odds.heard.add(odds.silent).pow(cars)
-  halts = whole.checked_sub(exact.total()) else panic("a chance is at most one")
-
-  spread = Spread.one_car(odds).repeated(cars, cap)
-  below = spread.weight_below(cap)
-  expect below <= weight_of(Fraction { numerator: exact.total(), denominator: whole })
-  expect spread.total() - below <= weight_of(Fraction { numerator: halts, denominator: whole })
-  expect certain - spread.total() < 10_000
 }
