@@ -1,6 +1,6 @@
 #!/bin/sh
 # Each study in large_cases/ has the report that the owner gave for it with --large, and takes under
-# 10 s.
+# 10 s. (half-of-100-million-cars isn't the owner's. Its figures are from large_fleet.py's model.)
 set -eu
 
 for study in "$(dirname "$0")"/large_cases/*.json; do
