@@ -75,21 +75,27 @@ fn settles(low: Int, high: Int) -> Bool {
   average_within(nat(low).mul(step), nat(high).mul(step)) is not none
 }
 
-// Waves of 1%, 5%, 25% and the rest, with a halt at 100 reports. The delays are random, and the
-// chances put one of the waves anywhere from sure to start to sure not to.
+// Waves of 1%, 5%, 25% and the rest, with a halt at 100 reports. The fault affects any part of the
+// fleet, and the delays are random. The chances put one of the waves anywhere from sure to start to
+// sure not to.
 fn very_large(edit rng: random.Rng) -> Scenario {
   hundredth = if rng.below(2) == 0 { 1_000_000 } else { 1 + rng.below(1_000_000) }
-  var plan = Plan("very large", 100, fleet_of([100 * hundredth]))
+  cars = 100 * hundredth
+  few = 1 + rng.below(cars) / 10.pow(rng.below(6))
+  with_fault = [cars, few, cars - few, rng.below(cars)][rng.below(4)]
+  var plan = Plan("very large", 100, fleet_of([with_fault, cars - with_fault]))
   for (day, percent) in [(0, 1), (3, 5), (7, 25), (14, 69)] {
-    plan.add_wave(day, builds_of("a"), :exactly(percent * hundredth)) catch _ { panic("it's 100%") }
+    plan.add_wave(day, builds_of("ab"), :exactly(percent * hundredth)) catch _ {
+      panic("it's 100%")
+    }
   }
 
   shares =
     [1, 9, 90].map(percent => DelayShare { days: rng.below(16), share: Fraction.of(percent, 100) })
-  reports = rng.below([1_000, 5_000, 25_000][rng.below(3)])
+  reports = [1_000, 5_000, 25_000][rng.below(3)]
   reporting = Reporting {
-    fault_chance: Fraction.of(reports, 25_000 + 100 * hundredth),
-    false_chance: Fraction.of(0),
+    fault_chance: Fraction.of(rng.below(reports), reports + with_fault),
+    false_chance: Fraction.of(rng.below(2) * rng.below(reports), reports + cars),
     delays: Delays(shares) catch _ { panic("it's 100%") },
   }
 
