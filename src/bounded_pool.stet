@@ -25,6 +25,17 @@ pub fn BoundedPool.new(halt_at: Positive, cars: Cars, affected: Cars) -> Bounded
   BoundedPool { halt_at, size: cars, rows: [Row { affected, reports: Spread.only(0) }] }
 }
 
+// Returns a pool in which the number of affected cars is itself left to chance.
+pub fn BoundedPool.of_spread(halt_at: Positive, cars: Cars, affected: Spread) -> BoundedPool {
+  require affected.last() <= cars
+
+  rows = rows_from(affected.first, affected.last(), halt_at, count => {
+    [Spread { first: 0, weights: [affected.weight(count)] }]
+  })
+
+  BoundedPool { halt_at, size: cars, rows }
+}
+
 pub fn BoundedPool.draw(edit self, cars: Positive, odds: WaveOdds) {
   require cars <= @size - (@pending?.cars else 0)
 

@@ -3,13 +3,16 @@
 // As in rollout.stet, each wave is worked out by itself. Spreads only give lower bounds, so an
 // upper bound is what's left by a lower bound on the opposite outcome.
 
+part senders
+
 import ./bounded_pool { BoundedPool }
 import ./doubt { Forecast, forecast }
-import ./fleet { BuildNames }
+import ./fleet { BuildNames, Cars }
 import ./fraction { Fraction }
+import ./hits { heard_from }
 import ./plan { Plan }
 import ./possible { Possible, possibilities }
-import ./reporting { Reporting }
+import ./reporting { Reporting, WaveOdds }
 import ./sources { Source, sources_of }
 import ./spread { Spread, Weight, certain, weight_of }
 
@@ -36,8 +39,16 @@ pub fn bounds_of(plan: Plan, affected: BuildNames, reporting: Reporting) -> List
       (waves[at - 1].starts, Bounds { low: 0, high: min(waves[at - 1].starts.high, share.high) })
     } else if beyond_doubt(forecast(plan, at, shares, reporting), share) is some(bounds) {
       bounds
+    } else if are_senders_quicker(plan, at, sources, affected, shares, reporting) {
+      by_senders(plan, at, sources, affected, reporting, share)
     } else {
-      pools = pools_before(plan, at, sources, affected, reporting)
+      pools = pools_before(
+        plan,
+        at,
+        sources,
+        reporting,
+        wave => untouched_pool(plan, sources[wave], affected),
+      )
       combine(pools, plan, sources[at], affected, share)
     }
 
@@ -80,13 +91,14 @@ fn affected_shares(plan: Plan, sources: [Source], affected: BuildNames) -> List<
 }
 
 // Draws the waves before the one at `at`, with the reports that are in time for it. Returns the
-// pools that they leave, each under the last wave that drew from it.
+// pools that they leave, each under the last wave that drew from it. `untouched_in` gives the pool
+// of the builds that a wave is the first to draw from.
 fn pools_before(
   plan: Plan,
   at: Size,
   sources: [Source],
-  affected: BuildNames,
   reporting: Reporting,
+  untouched_in: pure fn(Size) -> BoundedPool,
 ) -> Map<Size, BoundedPool> {
   require at < plan.waves.size
 
@@ -108,9 +120,7 @@ fn pools_before(
       parts.push(pools.swap_remove(each) else panic("one wave takes in each wave's leftovers"))
     }
 
-    if not sources[drawn].untouched.is_empty() {
-      parts.push(untouched_pool(plan, sources[drawn], affected))
-    }
+    if not sources[drawn].untouched.is_empty() { parts.push(untouched_in(drawn)) }
 
     var pool = BoundedPool.all_of(parts)
     pool.draw(earlier.cars, reporting.odds(earlier.day, plan.waves[at].day))
@@ -121,8 +131,14 @@ fn pools_before(
 }
 
 fn untouched_pool(plan: Plan, source: Source, affected: BuildNames) -> BoundedPool {
-  affected_cars = plan.fleet.cars_in(source.untouched.intersection(affected))
-  BoundedPool(plan.halt_at_reports, plan.fleet.cars_in(source.untouched), affected_cars)
+  (with_fault, without) = untouched_cars(plan, source, affected)
+  BoundedPool(plan.halt_at_reports, with_fault + without, with_fault)
+}
+
+// Returns how many cars of the source's untouched builds are affected, and how many aren't.
+fn untouched_cars(plan: Plan, source: Source, affected: BuildNames) -> (Cars, Cars) {
+  with_fault = plan.fleet.cars_in(source.untouched.intersection(affected))
+  (with_fault, plan.fleet.cars_in(source.untouched) - with_fault)
 }
 
 // Returns a wave's `starts` and `reaches`. `share` is what the second would be if nothing halted.

@@ -15,6 +15,22 @@ test "the bounds hold the exact figures, and are close together" (seed: u32) {
   check_all_hold(plan, follow(plan, affected, reporting), bounds_of(plan, affected, reporting))
 }
 
+// Studies this small never go by senders of their own accord.
+test "so do the bounds that come from senders" (seed: u32) {
+  var rng = random.new(seed)
+  Scenario { plan, affected, reporting } = random_scenario(edit rng, each(2, 8), each(2, 7))
+  sources = sources_of(plan)
+  shares = affected_shares(plan, sources, affected)
+  var waves = bounds_of(plan, affected, reporting)
+  for at, edit wave in waves {
+    if not (wave.possible.can_start and wave.possible.can_fail_to_start) { continue }
+    (starts, reaches) = by_senders(plan, at, sources, affected, reporting, around(shares[at]))
+    wave = WaveBounds { possible: wave.possible, starts, reaches }
+  }
+
+  check_all_hold(plan, follow(plan, affected, reporting), waves)
+}
+
 fn check_all_hold(plan: Plan, exact: Outcome, waves: [WaveBounds]) {
   var starts = exact.endings.finish(), low = i128(0), high = i128(0)
   for at, wave in reverse waves {

@@ -60,6 +60,16 @@ pub fn Delays.weight_in_time(self, update_day: Days, start_day: Days) -> Nat {
   weight
 }
 
+// Returns the delays of just those reports, of which there have to be some.
+pub fn Delays.given_in_time(self, update_day: Days, start_day: Days) -> Delays {
+  whole = @weight_in_time(update_day, start_day)
+  shares = @delays.filter(delay => delay.days < start_day - update_day).map(delay => {
+    DelayShare { days: delay.days, share: Fraction { numerator: delay.weight, denominator: whole } }
+  })
+
+  Delays(shares) catch _ { panic("they total the weight that's in time") }
+}
+
 pub spec fn Delays.arrived_before(self, update_day: Int, start_day: Int) -> Int {
   @delays.sum(delay => weight_if_in_time(delay, update_day, start_day))
 }
