@@ -188,9 +188,18 @@ fn joined_rows(rows: [Row], others: [Row], halt_at: Positive) -> List<Row> {
   by_affected = Map.of(others, other => (other.affected, other.reports))
   bottom = rows[0].affected + others[0].affected
   top = rows[rows.size - 1].affected + others[others.size - 1].affected
-  rows_from(bottom, top, halt_at, left => rows.filter_map(row => {
-    row.reports.plus(try by_affected.get(left - row.affected), halt_at)
-  }))
+  rows_from(bottom, top, halt_at, left => {
+    // All the pairs go in one mixture, since rounding each pair's by itself would lose too much.
+    var parts = List<Part>()
+    for row in rows {
+      other = by_affected.get(left - row.affected) else continue
+      for at, weight in other.weights {
+        parts.push(Part { weight, shift: other.first + at, spread: row.reports })
+      }
+    }
+
+    [mixture(parts, halt_at)]
+  })
 }
 
 // `reports` is for all the cars that have been drawn. `with_affected_pick` is too, but only for the

@@ -102,10 +102,39 @@ fn very_large(edit rng: random.Rng) -> Scenario {
   Scenario { plan, affected: builds_of("a"), reporting }
 }
 
-// Bounds that are further apart may happen to round alike, but not for every chance near this one.
 test "up to 100 million cars, the bounds are close enough to settle any average" (seed: u32) {
   var rng = random.new(seed)
-  Scenario { plan, affected, reporting } = very_large(edit rng)
+  check_settles_any_average(very_large(edit rng))
+}
+
+test "so they are if the first two waves draw only from some builds" {
+  set_time_limit(120s)
+
+  // If no report takes under 8 days, the third wave isn't heard from, however likely it is to
+  // report.
+  (second_builds, delay, affected, fault_chance) = each(
+    ("ab", 1, "ac", Fraction.of(1, 10_000)),
+    ("cd", 8, "ac", Fraction.of(1, 30_000)),
+    ("ab", 8, "c", Fraction.of(1, 10)),
+  )
+
+  var plan = Plan("newer first", 100, fleet_of([25_000_000; 4]))
+  plan.add_wave(0, builds_of("ab"), :exactly(1_000_000))
+  plan.add_wave(3, builds_of(second_builds), :exactly(5_000_000))
+  plan.add_wave(7, builds_of("abcd"), :exactly(25_000_000))
+  plan.add_wave(14, builds_of("abcd"), :rest)
+  delays = Delays([
+    DelayShare { days: delay, share: Fraction.of(1, 10) },
+    DelayShare { days: 12, share: Fraction.of(9, 10) },
+  ])
+
+  reporting = Reporting { fault_chance, false_chance: Fraction.of(1, 100_000), delays }
+  check_settles_any_average(Scenario { plan, affected: builds_of(affected), reporting })
+}
+
+// Bounds that are further apart may happen to round alike, but not for every chance near this one.
+fn check_settles_any_average(scenario: Scenario) {
+  Scenario { plan, affected, reporting } = scenario
   waves = bounds_of(plan, affected, reporting)
   var apart = i128(0)
   for at, wave in waves {
