@@ -387,6 +387,43 @@ test "a mistake is reported with its place, and nothing is printed" with scenari
   })
 }
 
+test "names that print alike are refused" with scenarios {
+  with_tool(() => {
+    staged = study_of([plan_of("staged", ["2", `"rest"`])])
+    builds = run_command("-", input: staged.replace(`"new": 6`, `"old\u200b": 6`))
+    expect builds.exit_code == 1 and builds.stdout == ""
+    expect builds.stderr.ends_with(": is already used\n")
+
+    plans = [plan_of("slow start", ["2", `"rest"`]), plan_of(`slow\u00a0start`, ["3", `"rest"`])]
+    expect run_command("-", input: study_of(plans)) == CommandResult {
+      exit_code: 1,
+      stderr: "cars-reached: \"plans[1].name\": is already used\n",
+    }
+  })
+}
+
+test "a name is printed as it was written, with its invisible characters and spaces"
+    with scenarios {
+  with_tool(() => {
+    persian = "\u{646}\u{633}\u{62e}\u{647}\u{200c}\u{647}\u{627}"
+    study = study_of([plan_of("staged", [`2, "builds": ["old"]`, `"rest"`])])
+      .replace(`["old"]}],`, "[\"old\", \"{persian}\"]}],")
+      .replace(
+        `"new": 6, "old": 4`,
+        "\"old\": 4, \"Old\": 3, \"{persian}\": 2, \"old\u{a0}van\": 1",
+      )
+    result = run_command("-", input: study)
+    expect result.exit_code == 0
+    expect result.stdout.contains("""
+        The early waves (day 0) can't reach:
+          Old (3 cars): not until wave 2, on day 2
+          {persian} (2 cars): not until wave 2, on day 2
+          old\u{a0}van (1 car): not until wave 2, on day 2
+      """)
+    expect result.stdout.contains(`With fault "charging", which affects 6 cars`)
+  })
+}
+
 test "a syntax error gives its line once" with scenarios {
   with_tool(() => {
     (source, complaint) = each(
