@@ -121,6 +121,102 @@ test "no list of names takes the same one twice, however it's spelled" {
   _ = Study.parse(named.replace(other, json.quote(each("coupe", "Coupé", "coupé 2"))))
 }
 
+// Unicode's Default_Ignorable_Code_Point and Space_Separator, written out from the standard.
+const invisible_ranges: List<(u32, u32)> = [
+  (0xad, 0xad),
+  (0x34f, 0x34f),
+  (0x61c, 0x61c),
+  (0x115f, 0x1160),
+  (0x17b4, 0x17b5),
+  (0x180b, 0x180f),
+  (0x200b, 0x200f),
+  (0x202a, 0x202e),
+  (0x2060, 0x206f),
+  (0x3164, 0x3164),
+  (0xfe00, 0xfe0f),
+  (0xfeff, 0xfeff),
+  (0xffa0, 0xffa0),
+  (0xfff0, 0xfff8),
+  (0x1bca0, 0x1bca3),
+  (0x1d173, 0x1d17a),
+  (0xe0000, 0xe0fff),
+]
+
+const space_ranges: List<(u32, u32)> = [
+  (0x20, 0x20),
+  (0xa0, 0xa0),
+  (0x1680, 0x1680),
+  (0x2000, 0x200a),
+  (0x202f, 0x202f),
+  (0x205f, 0x205f),
+  (0x3000, 0x3000),
+]
+
+fn letters_in(ranges: [(u32, u32)]) -> List<Char> {
+  var letters = List<Char>()
+  for (first, last) in ranges {
+    for code in first..=last { letters.push(Char.of(code) else panic("it's a code point")) }
+  }
+
+  letters
+}
+
+// Two builds, two faults and two plans of the small study.
+const pairs_of_names: List<(Text, Text)> = [
+  (`"old"`, `"new"`),
+  (`"brakes"`, `"radio"`),
+  (`"open"`, `"new first"`),
+]
+
+// Returns the reason for refusing the small study, once that pair has these names.
+fn refusal_of(pair: (Text, Text), first: Str, second: Str) -> Text {
+  source = small_study.replace(pair.0, json.quote(first)).replace(pair.1, json.quote(second))
+  _ = Study.parse(source) catch e { return "{e.reason}" }
+  "accepted"
+}
+
+const unprintable = "a name can't be blank or have control characters"
+
+test "no invisible character makes a name different, or keeps it from being blank" {
+  pair = each(pairs_of_names)
+  for hidden in letters_in(invisible_ranges) {
+    if hidden.is_unsafe_to_print() {
+      expect refusal_of(pair, "a", "b{hidden}") == unprintable
+      continue
+    }
+
+    // It's outside and inside the spaces at the ends, and between a letter and its accent.
+    disguised = "{hidden} {hidden}cou{hidden}pe{hidden}\u{301}{hidden} {hidden}"
+    expect refusal_of(pair, "coupé", disguised) == "is already used"
+    expect refusal_of(pair, "coupé", "{hidden} {hidden}") == unprintable
+    expect refusal_of(pair, "coupe", disguised) == "accepted"
+  }
+}
+
+test "nor does any kind of space" {
+  (pair, spaces) = (each(pairs_of_names), letters_in(space_ranges))
+  for space in spaces {
+    for other in spaces {
+      expect refusal_of(pair, "slow{space}start", "slow{other}start{other}") == "is already used"
+    }
+
+    expect refusal_of(pair, "a", "{space}\u{ad}") == unprintable
+    expect refusal_of(pair, "slowstart", "slow{space}start") == "accepted"
+  }
+}
+
+test "letters that merely look alike make different names" {
+  expect refusal_of(each(pairs_of_names), "old", each("\u{43e}ld", "\u{ff4f}ld", "Old"))
+    == "accepted"
+}
+
+test "a list of builds has to spell a build just as the fleet does" {
+  expect complaint(`["old"]`, each(`["old\u200b"]`, `["old "]`))
+    == "faults[0].builds[0]: isn't a build in the fleet"
+  expect complaint(`"new": 3`, `"new\u200b": 3`)
+    == "faults[1].builds[0]: isn't a build in the fleet"
+}
+
 test "no list of builds takes the same one twice" {
   list = each(`["old"]`, `["new"],`, `["new"]}`)
   repeated = each(`["old", "new", `, `["new", "old", `)
