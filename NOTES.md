@@ -22,6 +22,8 @@ None.
     recommended or named in a tie, and the verdict names every such plan. With `--large`, chance and
     limit are compared as both are printed.
 11. A limit changes nothing above the verdict, and a study without one has no line about it.
+12. No two builds, faults or plans have names that differ only by invisible characters or kinds of
+    space.
 
 ## Other rules that a user would notice
 - `--large` never samples or guesses, and a study always gives the same report. It answers every
@@ -66,5 +68,5 @@ None.
 - A wave's `builds`, a fault's `fault_chance` or a `needless_halt_limit` that's null counts as left
   out.
 - Unknown fields, repeated names, and names that are blank or have control characters are refused.
-  That includes a build that's listed twice. Names that differ only by spaces at their ends, or in
-  how an accent was typed, are repeats. Names that differ in case aren't.
+  That includes a build that's listed twice. Marks that change the direction of text count as
+  control characters, though they're invisible too.

@@ -105,6 +105,12 @@ figure, that scenario is worked out in exact fractions.
   takes all that are waiting. A wave's builds have to include all or none of each earlier wave's.
 - **The halt rule.** A wave doesn't start, and nor does any after it, if `halt_at_reports` or more
   reports have arrived before its day. A report that arrives on the day itself is too late.
+- **Names** can't be blank, or repeated among the builds, the faults or the plans. A name is judged
+  as if its invisible characters (Unicode's default ignorable code points) were left out, and each
+  kind of space were a plain one. Spaces at its ends, and how an accent was typed, don't count
+  either. Names that differ in case, or in letters that merely look alike, such as a Latin and a
+  Cyrillic o, are still different. A name is printed as it was written, and a `builds` list has to
+  spell a build just as the fleet does.
 
 ## How long it takes
 
@@ -213,6 +219,8 @@ Only tested:
 - Reading the study, a rounded figure's digits, and writing the report, including that a limit
   changes nothing above the verdict. test/whole_report.py compares every word of 600 reports with a
   model's. Half of them have a limit.
+- That names which print alike are refused. It's tried with every invisible character and kind of
+  space.
 
 ### How far the bounds are proved
 

@@ -119,15 +119,28 @@ fn read_named<T: Owned>(list: Node, read_item: fn(Node, Str) -> T fails json.Err
 type UsedNames { keys: Set<Text> = Set() }
 
 fn UsedNames.add(edit self, node: Node, name: Str) {
+  key = as_seen(name)
+
   // Names are printed, so they mustn't be able to forge a line of the report.
-  if name.is_blank() or name.char_list().any(letter => letter.is_unsafe_to_print()) {
+  if key.is_empty() or name.char_list().any(letter => letter.is_unsafe_to_print()) {
     fail node.error("a name can't be blank or have control characters")
   }
 
-  // A space at either end, or another way of typing an accent, doesn't make a different name.
-  key = unicode.nfc(unicode.trim(name))
   if @keys.has(key) { fail node.error("is already used") }
   @keys.add(key)
+}
+
+// Returns one text for all the names that differ only by invisible characters, kinds of space,
+// spaces at their ends or how an accent was typed. The invisible ones go first, since they can hide
+// a space from the end, or an accent from its letter.
+fn as_seen(name: Str) -> Text {
+  var visible = ""
+  for letter in name.chars {
+    if unicode.is_default_ignorable(letter) { continue }
+    visible.push_char(if letter.is_space() { ' ' } else { letter })
+  }
+
+  unicode.nfc(unicode.trim(visible))
 }
 
 fn read_builds(list: Node, fleet: Fleet) -> BuildNames {
