@@ -1,7 +1,9 @@
 # Notes
 
 ## Open questions about the spec
-None.
+- Does the promise for 100 million cars cover first waves that draw only from some builds? Today
+  it's taken to be about waves from the whole fleet. It held for the others too in random studies,
+  except where hardly any reports arrive early. README.md has the sizes.
 
 ## Rules that must always hold
 1. No car is updated twice.
@@ -33,6 +35,8 @@ None.
 - With `--large`, waves of 1%, 5%, 25% and the rest, two plans, three faults and a threshold of up
   to 1,000 take at most 10 s for 100,000 cars and a minute for a million, even if the first two
   waves draw only from some builds.
+- With `--large`, those waves from the whole fleet, a threshold of 100 and up to 100 million cars, a
+  small change in a chance never turns seconds into minutes, whichever builds a fault affects.
 - With `--large`, take a million cars, waves of 5,000 and 25,000 in each of two regions, then
   250,000 and the rest, and a threshold of about 1,000. Whatever the delays, one plan and one fault
   take at most 10 s, and two plans and three faults a minute, if the reports expected before each

@@ -67,7 +67,8 @@ It keeps a lower bound on the chance of each outcome, as a whole number that's o
 down, and drops the outcomes that round to nothing. An upper bound is what's left by the lower bound
 on the opposite outcome. For a million cars, the two were under 0.000001 cars apart. Whether a halt
 can happen at all is decided by counting cars. Where the reports expected before a wave are far from
-the threshold, Chernoff's bound takes the place of the draws. If a scenario's bounds can't settle a
+the threshold, Chernoff's bound takes the place of the draws. Where the cars that would report are
+far fewer than the affected ones, the draws follow just those. If a scenario's bounds can't settle a
 figure, that scenario is worked out in exact fractions.
 
 ## The study
@@ -138,23 +139,24 @@ Both messages suggest `--large`.
 ### With `--large`
 
 These are for two plans and three faults, with a halt at about 1,000 reports. Each fault affects
-half the fleet, and the reports only just reach the threshold, which is the slowest kind of study.
-(The worst of some 300 random ones with waves of 1%, 5% and 25% took 9 s for a million cars.) Each
-time is by the clock on four shared cores, and then in total over the cores.
+half the fleet, and the reports only just reach the threshold before one of the waves, which is the
+slowest kind of study. Each time is by the clock on four shared cores, and then in total over the
+cores.
 
 | Waves before the rest | 100,000 cars | A million cars |
 |-|-:|-:|
-| 1%, 5%, 25% | 1.6 s (2.5 s) | 8 s (13 s) |
-| The same, with the first two from the newer builds | 1.6 s (2.5 s) | 7 s (12 s) |
-| The same, with the first two in separate builds | 1.8 s (2.5 s) | 7 s (12 s) |
-| 1%, 2%, 4%, 8%, 16%, 32% | 4 s (7 s) | 19 s (39 s) |
-| 5% a day for 19 days | 13 s (25 s) | 60 s (170 s) |
-| Three separate trials of 1%, then 5%, 25% | 2 s (4 s) | 9 s (21 s) |
-| Two separate trials of 0.5% and 2.5% each, then 25% | 9 s (20 s) | 56 s (180 s) |
-| 1%, 5%, 25%, with a halt at 10,000 reports | 6 s (11 s) | 22 s (64 s) |
+| 1%, 5%, 25% | 0.6 s (2 s) | 1 s (3 s) |
+| The same, with the first two from the newer builds | 0.6 s (2 s) | 1.3 s (4 s) |
+| The same, with the first two in separate builds | 0.7 s (2 s) | 3 s (10 s) |
+| 1%, 2%, 4%, 8%, 16%, 32% | 0.9 s (3 s) | 2 s (7 s) |
+| 5% a day for 19 days | 6 s (18 s) | 4 s (10 s) |
+| Three separate trials of 1%, then 5%, 25% | 0.8 s (3 s) | 5 s (14 s) |
+| Two separate trials of 0.5% and 2.5% each, then 25% | 10 s (21 s) | 39 s (140 s) |
+| 1%, 5%, 25%, with a halt at 10,000 reports | 3 s (9 s) | 14 s (47 s) |
 
-A million cars took up to 650 MB. Lower thresholds and rarer faults are far quicker: each study in
-test/large_cases takes 0.3 s or less. What still takes long:
+A million cars took up to 650 MB. The first row took up to 6 s on 10 or 100 million cars. Lower
+thresholds and rarer faults are far quicker: each study in test/large_cases takes 0.3 s or less.
+What still takes long:
 - Many large waves, or thresholds far above 1,000.
 - Rollouts by region whose halt is in doubt. That's separate trials that each have several large
   waves, and both affected and unaffected cars, if a wave before the last brings them together.
@@ -163,9 +165,16 @@ test/large_cases takes 0.3 s or less. What still takes long:
   9 s, but 0.6 s if its last delay is 10 days in place of 12. With a threshold of about 1,000, they
   take under 0.1 s whatever the delays, if the reports expected before each wave are under half the
   threshold or over one and a half times it.
-- Larger fleets. The second row takes 35 s and 2 GB for ten million cars. Beyond that, the bounds on
-  an average can be more than 0.0001 apart. If they then round differently, it takes exact
-  fractions, and so as long as it would without the option.
+- **Fleets of over 500 million cars, now and then.** There the bounds on an average can be more than
+  0.0001 apart. If they then round differently, it takes exact fractions, and so as long as it would
+  without the option. A small change in a chance can then turn seconds into no useful answer at all.
+  That size is for waves of 1%, 5%, 25% and the rest from the whole fleet, and a halt at 100
+  reports, whichever builds the fault affects. Of some 11,000 random studies of 50 to 500 million
+  cars, none had bounds that far apart, or took over 0.3 s for one plan and one fault. At a billion
+  cars, 6 of 1,900 had such bounds. It can happen sooner in other rollouts:
+  - beyond 100 million cars, with a halt at 1,000 reports
+  - beyond 50 million, if the first two waves draw only from some builds. At 100 million, 5 of 3,000
+    random studies had such bounds, and in each under 0.3% of reports took less than 11 days.
 
 There's no warning about large waves. After 10 s, the command just says that it's still working.
 
@@ -235,7 +244,8 @@ Only tested:
   likewise for chances. What's proved above about the plan that's picked, its ties and the plans
   that are ruled out holds for the rounded figures and the rounded limit.
 - Each earlier wave's draw is given the right number of cars, and odds that count just the reports
-  that are in time.
+  that are in time. Where the draws follow just the cars that would report, the chances and delays
+  are first restated for those cars, and that step is only tested.
 - Two steps in the bounds' arithmetic only round down: turning a chance into a whole number, and
   mixing the chances of counts, which is how reports are added up.
 
@@ -243,13 +253,17 @@ Checked on every run: no halt has a negative chance, and no more affected cars a
 average than the fault affects, or than the plan updates.
 
 Only tested:
-- The chances of how many affected cars a draw takes, and how the draws are put together. On small
-  studies, the bounds are compared with exact fractions, and so is what's found to be possible.
+- The chances of how many affected cars a draw takes, of how many cars report, and how the draws are
+  put together. On small studies, the bounds are compared with exact fractions, whichever cars the
+  draws follow, and so is what's found to be possible.
 - That Chernoff's bound holds for these draws. src/doubt.stet gives the reason, and on small studies
   it's compared with exact fractions.
 - The printed figures, against exact fractions on waves of up to 400 cars, and against every word of
-  the model's 600 reports. At full size, they're compared with the owner's reports, and one
-  chance at each fleet size with a model in floating point.
-- The limits of 10 s and a minute, by test/large_size.py and test/large_regions.py.
+  the model's 600 reports. At full size, they're compared with the owner's reports, and one chance
+  at each fleet size with a model in floating point. On up to 100 million cars, 12 averages are
+  compared with a model that has 40 digits.
+- That on up to 100 million cars, with waves of 1%, 5% and 25% and a halt at 100 reports, the bounds
+  are close enough to settle any average.
+- The limits of 10 s and a minute, by the scripts test/large_*.
 
 The gate needs python3, for the Python scripts in test/.
