@@ -1,10 +1,5 @@
 # Notes
 
-## Open questions about the spec
-- Does the promise for 100 million cars cover first waves that draw only from some builds? Today
-  it's taken to be about waves from the whole fleet. It held for the others too in random studies,
-  except where hardly any reports arrive early. README.md has the sizes.
-
 ## Rules that must always hold
 1. No car is updated twice.
 2. A report influences only waves that start after it arrives.
@@ -28,49 +23,36 @@
     space.
 
 ## Other rules that a user would notice
-- `--large` never samples or guesses, and a study always gives the same report. It answers every
-  study that's answered without it, and takes longer where it can't quickly be sure of a figure.
-- With `--large`, `0%`, `100%` and an average of `0` appear just where they do without it.
-- Every time limit is for four cores.
-- With `--large`, waves of 1%, 5%, 25% and the rest, two plans, three faults and a threshold of up
-  to 1,000 take at most 10 s for 100,000 cars and a minute for a million, even if the first two
-  waves draw only from some builds.
-- With `--large`, those waves from the whole fleet, a threshold of 100 and up to 100 million cars, a
-  small change in a chance never turns seconds into minutes, whichever builds a fault affects.
-- With `--large`, take a million cars, waves of 5,000 and 25,000 in each of two regions, then
-  250,000 and the rest, and a threshold of about 1,000. Whatever the delays, one plan and one fault
-  take at most 10 s, and two plans and three faults a minute, if the reports expected before each
-  wave are under half the threshold or over one and a half times it.
-- Without `--large`, the warning about large waves and the notice after 10 s end with
-  "; try --large". With it, there's no warning, and the notice is just "still working".
-- A wave reaches only the builds that it draws from, and takes in all or none of each earlier wave's
-  builds. Any other wave is refused.
-- The early waves are those on the plan's first day. Any chance of being drawn counts as reach. Each
-  build that they miss is named with the first wave that can reach it.
+README.md and SPEC.md give the rest.
+- A study always gives the same report, and `--large` answers every study that's answered without it.
+- With `--large` on four cores, these times are promised:
+  - Waves of 1%, 5%, 25% and the rest, two plans, three faults and a threshold of up to 1,000 take
+    at most 10 s for 100,000 cars and a minute for a million, even if the first two waves draw only
+    from some builds.
+  - With those waves from the whole fleet, a threshold of 100 and up to 100 million cars, a small
+    change in a chance never turns seconds into minutes, whichever builds a fault affects.
+  - Take a million cars, waves of 5,000 and 25,000 in each of two regions, then 250,000 and the
+    rest, and a threshold of about 1,000. Whatever the delays, one plan and one fault take at most
+    10 s, and two plans and three faults a minute, if the reports expected before each wave are
+    under half the threshold or over one and a half times it.
+- The early waves are those on the plan's first day. Any chance of being drawn counts as reach.
 - A needless halt is a halt when the update has no fault.
-- No plan is recommended just when all those that update the most cars are ruled out, even if a
-  shorter plan is within the limit. The others are still named as passed over, with how many cars
-  they fall short of the most.
-- A plan that's both passed over and ruled out gets both lines.
-- A plan's worst case is the fault that reaches the most affected cars on average.
-- Cars that a fault doesn't affect still send false reports, and those count toward a halt.
-- True and false reports have the same delays.
+- A plan's worst case is the fault that reaches the most affected cars on average. If faults tie for
+  that, the first listed is named.
+- False reports count toward a halt, and have the same delays as true ones.
 - Waves have to be in order of their days, and may share a day. They don't have to grow.
 - A wave that asks for more cars than are waiting is refused, and so is a "rest" with none waiting.
 - A plan may leave cars out, and the report says how many it never updates. If it's passed over, it
-  keeps its section and its row under "Worst cases", and the exit code is still 0.
+  keeps its section and its row under "Worst cases", and the exit code is still 0. If it's ruled out
+  as well, it gets both lines in the verdict.
 - A build with no cars is allowed, and is named as one that no wave can reach.
-- If competitors' worst cases tie, the plan that's least likely to halt needlessly wins, and then
-  the first listed. The tie is named. If faults tie for a plan's worst, the first listed is named.
-- Chances are rounded to 0.001% and cars to 0.01, so the rounded chances may not add up to 100%.
-  Plans and faults are compared on the exact figures, or with `--large` on the printed ones.
-- An average is rounded to the nearest hundredth even when that equals all the affected cars, so
-  1.999 of 2 is shown as 2.00.
+- Chances are rounded to the nearest 0.001%, so they may not add up to 100%. Averages are rounded to
+  the nearest 0.01, even when that equals all the affected cars, so 1.999 of 2 is shown as 2.00.
+  Without `--large`, plans and faults are compared before that rounding.
 - A chance in JSON is read from its digits, so 0.1 is exactly a tenth. Exponents (1e-3) are refused,
   and so is a number of over 5,000 digits.
 - A complaint about the JSON's syntax gives its line once, and no complaint gives it twice.
-- A wave's `builds`, a fault's `fault_chance` or a `needless_halt_limit` that's null counts as left
-  out.
-- Unknown fields, repeated names, and names that are blank or have control characters are refused.
-  That includes a build that's listed twice. Marks that change the direction of text count as
-  control characters, though they're invisible too.
+- A wave's `builds` or a fault's `fault_chance` that's null counts as left out.
+- Unknown or repeated fields are refused, and so are a build that's listed twice and a name that has
+  control characters. Marks that change the direction of text count as control characters, though
+  they're invisible too.
