@@ -19,13 +19,11 @@ test "the bounds hold the exact figures, and are close together" (seed: u32) {
 test "so do the bounds that come from senders" (seed: u32) {
   var rng = random.new(seed)
   Scenario { plan, affected, reporting } = random_scenario(edit rng, each(2, 8), each(2, 7))
-  sources = sources_of(plan)
-  shares = affected_shares(plan, sources, affected)
+  rollout = BoundedRollout(plan, affected, reporting)
   var waves = bounds_of(plan, affected, reporting)
   for at, edit wave in waves {
     if not (wave.possible.can_start and wave.possible.can_fail_to_start) { continue }
-    (starts, reaches) = by_senders(plan, at, sources, affected, reporting, around(shares[at]))
-    wave = WaveBounds { possible: wave.possible, starts, reaches }
+    wave.chances = rollout.by_senders(at)
   }
 
   check_all_hold(plan, follow(plan, affected, reporting), waves)
@@ -34,10 +32,10 @@ test "so do the bounds that come from senders" (seed: u32) {
 fn check_all_hold(plan: Plan, exact: Outcome, waves: [WaveBounds]) {
   var starts = exact.endings.finish(), low = i128(0), high = i128(0)
   for at, wave in reverse waves {
-    check_holds(wave.starts.low, starts, wave.starts.high)
+    check_holds(wave.chances.starts.low, starts, wave.chances.starts.high)
     starts = starts.add(exact.endings.halt_before(at))
-    low += i128(wave.reaches.low) * plan.waves[at].cars
-    high += i128(wave.reaches.high) * plan.waves[at].cars
+    low += i128(wave.chances.reaches.low) * plan.waves[at].cars
+    high += i128(wave.chances.reaches.high) * plan.waves[at].cars
   }
 
   check_holds(low, exact.affected_reached, high)
@@ -78,6 +76,6 @@ test "the bounds hold on both sides of where a forecast is beyond doubt" {
   plan.add_wave(1, builds_of("ab"), :rest)
   (affected, reporting) = (builds_of("a"), same_day_reports(Fraction.of(percent, 100)))
   expected = forecast(plan, 1, [Fraction.of(1, 2)], reporting)
-  expect (beyond_doubt(expected, around(Fraction.of(1, 2))) is not none) == is_sure
+  expect (by_forecast(expected, around(Fraction.of(1, 2))) is not none) == is_sure
   check_all_hold(plan, follow(plan, affected, reporting), bounds_of(plan, affected, reporting))
 }

@@ -53,8 +53,8 @@ fn outcome_within(plan: Plan, waves: [WaveBounds]) -> Outcome? {
       and high.value() == most_reached(waves, plan, at)
 
     cars = nat(plan.waves[at].cars)
-    low = low.add(cars.mul(nat(wave.reaches.low)))
-    high = high.add(cars.mul(nat(wave.reaches.high)))
+    low = low.add(cars.mul(nat(wave.chances.reaches.low)))
+    high = high.add(cars.mul(nat(wave.chances.reaches.high)))
   }
 
   Outcome {
@@ -79,7 +79,7 @@ fn starts_within(waves: [WaveBounds]) -> List<Weight>? {
 
   claim if result is some(starts) {
     starts.size == waves.size and every at, start in starts {
-      is_close(waves[at].starts, start)
+      is_close(waves[at].chances.starts, start)
         and (start > 0) == waves[at].possible.can_start
         and (start < if at == 0 { certain } else { starts[at - 1] }) == waves[at].possible.can_halt
     }
@@ -92,11 +92,15 @@ fn starts_within(waves: [WaveBounds]) -> List<Weight>? {
 
     if wave.possible.can_halt {
       // Keep a little for each later wave, which may need to fall again.
-      kept = max(wave.starts.high, waves.size - at)
+      kept = max(wave.chances.starts.high, waves.size - at)
       running = if wave.possible.can_start { min(kept, running - 1) } else { 0 }
     }
 
-    if max(wave.starts.high, running) - min(wave.starts.low, running) > start_margin { return none }
+    if max(wave.chances.starts.high, running) - min(wave.chances.starts.low, running)
+        > start_margin {
+      return none
+    }
+
     starts.push(running)
   }
 

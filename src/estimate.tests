@@ -1,5 +1,5 @@
 import random
-import ./bounds { Bounds }
+import ./bounds { Bounds, WaveChances }
 import ./figures { average_cars, percent }
 import ./possible { Possible }
 import ./reporting { DelayShare, Delays }
@@ -66,7 +66,8 @@ test "bounds are used if they round alike, or are within the allowance" {
   possible = Possible { can_start: true, can_fail_to_start: true, can_halt: true }
   (width, is_used) = each((start_margin, true), (start_margin + 1, false))
   starts = Bounds { low: certain / 2, high: certain / 2 + width }
-  expect (starts_within([WaveBounds { possible, starts, reaches: starts }]) is not none) == is_used
+  wave = WaveBounds { possible, chances: WaveChances { starts, reaches: starts } }
+  expect (starts_within([wave]) is not none) == is_used
 }
 
 // The bounds are in hundred-thousandths of a car.
@@ -138,7 +139,7 @@ fn check_settles_any_average(scenario: Scenario) {
   waves = bounds_of(plan, affected, reporting)
   var apart = i128(0)
   for at, wave in waves {
-    apart += i128(wave.reaches.high - wave.reaches.low) * plan.waves[at].cars
+    apart += i128(wave.chances.reaches.high - wave.chances.reaches.low) * plan.waves[at].cars
   }
 
   expect apart <= certain / 10_000

@@ -8,7 +8,8 @@ import ./fraction { Fraction, nat }
 import ./reporting { Odds }
 
 // A weight divided by `certain` is a chance.
-pub const certain = 1 << 62
+pub const weight_bits = 62
+pub const certain = 1 << weight_bits
 pub type Weight = Int where 0 <= it <= certain
 
 // Returns the chance's weight, rounded down.
@@ -98,7 +99,7 @@ pub fn mixture(parts: [Part], cap: Int) -> Spread {
     }
   }
 
-  trimmed(first, sums.map(sum => Int(sum >> 62)))
+  trimmed(first, sums.map(sum => Int(sum >> weight_bits)))
 }
 
 fn add_products(edit sums: [i128], factor: Weight, weights: [Weight]) {

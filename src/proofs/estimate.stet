@@ -46,7 +46,7 @@ spec fn hold(waves: [WaveBounds], plan: Plan, exact: Outcome) -> Bool {
 
 spec fn hold_starts(waves: [WaveBounds], exact: Endings) -> Bool {
   exact.starts.size == waves.size and every at, wave in waves {
-    exact.starts[at].is_between(wave.starts.low, wave.starts.high, certain)
+    exact.starts[at].is_between(wave.chances.starts.low, wave.chances.starts.high, certain)
   }
 }
 
@@ -55,14 +55,16 @@ spec fn least_reached(waves: [WaveBounds], plan: Plan, count: Int) -> Int {
   decreases count
 
   if count <= 0 or count > min(waves.size, plan.waves.size) { return 0 }
-  least_reached(waves, plan, count - 1) + plan.waves[count - 1].cars * waves[count - 1].reaches.low
+  least_reached(waves, plan, count - 1)
+    + plan.waves[count - 1].cars * waves[count - 1].chances.reaches.low
 }
 
 spec fn most_reached(waves: [WaveBounds], plan: Plan, count: Int) -> Int {
   decreases count
 
   if count <= 0 or count > min(waves.size, plan.waves.size) { return 0 }
-  most_reached(waves, plan, count - 1) + plan.waves[count - 1].cars * waves[count - 1].reaches.high
+  most_reached(waves, plan, count - 1)
+    + plan.waves[count - 1].cars * waves[count - 1].chances.reaches.high
 }
 
 spec fn is_settled_by(waves: [WaveBounds], plan: Plan, found: Outcome) -> Bool {
@@ -77,7 +79,7 @@ spec fn is_settled_by(waves: [WaveBounds], plan: Plan, found: Outcome) -> Bool {
 spec fn are_close(waves: [WaveBounds], found: Endings) -> Bool {
   found.starts.size == waves.size and every at, wave in waves {
     found.starts[at].denominator.value() == certain
-      and is_close(wave.starts, found.starts[at].numerator.value())
+      and is_close(wave.chances.starts, found.starts[at].numerator.value())
   }
 }
 
@@ -96,7 +98,10 @@ spec fn is_sure_average(average: Fraction, low: Int, high: Int) -> Bool {
 spec fn limits_after(waves: [WaveBounds], found: Endings, count: Int) -> (Int, Int) {
   if count <= 0 or count > min(waves.size, found.starts.size) { return (certain, certain) }
   weight = found.starts[count - 1].numerator.value()
-  (min(waves[count - 1].starts.low, weight), max(waves[count - 1].starts.high, weight))
+  (
+    min(waves[count - 1].chances.starts.low, weight),
+    max(waves[count - 1].chances.starts.high, weight),
+  )
 }
 
 proof fn limits_hold_both(waves: [WaveBounds], found: Endings, exact: Endings, count: Int) {
