@@ -44,7 +44,7 @@ fn check_just_below(exact: Pool, bounded: BoundedPool, halt_at: Positive) {
     denominator: expected.whole.mul(nat(candidates)),
   })
 
-  expect picked - 100_000 < found.with_affected_pick.weight_below(halt_at) <= picked
+  expect picked - 100_000 < found.with_followed_pick.weight_below(halt_at) <= picked
 }
 
 test "draws and joins stay just below the exact chances" (trials: [Trial; 2], extra_reports: u8) {

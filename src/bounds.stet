@@ -112,7 +112,7 @@ fn BoundedRollout.by_affected_cars(self, at: Size) -> WaveChances {
 
   WaveChances {
     starts: below(halt_at, all.reports, most_total: certain),
-    reaches: below(halt_at, all.with_affected_pick, most_total: @share(at).high),
+    reaches: below(halt_at, all.with_followed_pick, most_total: @share(at).high),
   }
 }
 

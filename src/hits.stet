@@ -1,5 +1,5 @@
-// Lower bounds on how many affected cars a draw without replacement takes, and on how many like
-// cars are heard from.
+// Lower bounds on how many of the cars that a pool follows are taken by a draw without replacement,
+// and on how many like cars are heard from.
 //
 // Each count's chance is a simple ratio times its neighbor's. So the chances are first bounded
 // relative to the likeliest count's, and their lower bounds are then divided by an upper bound on
@@ -12,15 +12,15 @@ import ./fraction { Fraction, nat }
 import ./reporting { Odds }
 import ./spread { Spread, Weight, certain, trimmed, weight_of }
 
-// Returns the spread of the affected cars among `cars` that are drawn from `waiting`. It leaves out
+// Returns the spread of the followed cars among `cars` that are drawn from `waiting`. It leaves out
 // the counts at either end whose weights are under `least`.
-pub fn hits(waiting: Cars, affected: Cars, cars: Cars, least: Weight) -> Spread {
-  require affected <= waiting, cars <= waiting
+pub fn hits(waiting: Cars, followed: Cars, cars: Cars, least: Weight) -> Spread {
+  require followed <= waiting, cars <= waiting
 
-  likeliest = Int((i128(cars) + 1) * (i128(affected) + 1) / (i128(waiting) + 2))
-  unaffected = waiting - affected
-  more = slope_of_draw(likeliest, affected, unaffected, cars)
-  fewer = slope_of_draw(cars - likeliest, unaffected, affected, cars)
+  likeliest = Int((i128(cars) + 1) * (i128(followed) + 1) / (i128(waiting) + 2))
+  others = waiting - followed
+  more = slope_of_draw(likeliest, followed, others, cars)
+  fewer = slope_of_draw(cars - likeliest, others, followed, cars)
   spread_around(likeliest, fewer, more, least)
 }
 

@@ -2,10 +2,10 @@
 // affected ones.
 //
 // A sender is a car whose report would be in time if the car were in the first wave. That doesn't
-// depend on the draws, so it can be decided beforehand. Senders then take the place of affected
-// cars: each reports for certain, and no other car does. Where a halt is in doubt in a very large
-// fleet, there are hundreds of them among millions of affected cars. So pools have far fewer rows,
-// which takes less time and loses less to rounding.
+// depend on the draws, so it can be decided beforehand. The pools then follow the senders: each
+// reports for certain, and no other car does. Where a halt is in doubt in a very large fleet, there
+// are hundreds of them among millions of affected cars. So pools have far fewer rows, which takes
+// less time and loses less to rounding.
 
 part of bounds
 
