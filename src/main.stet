@@ -70,8 +70,7 @@ fn main() -> u8 {
     }
   }
 
-  text =
-    with_notice_if_slow(method, () => report(study, assess(study, method), method, options.exact))
+  text = with_notice_if_slow(method, () => report(study, assess(study, method), options.exact))
   io.write_stdout(text) catch e { return io.report(3, "cars-reached: output was lost: {e}") }
 
   0

@@ -1,7 +1,7 @@
 // Writes the report: a section for each plan, and then their comparison.
 
 import unicode
-import ./assessment { Assessment, Method, mildest }
+import ./assessment { Assessment }
 import ./coverage { LateBuild, late_builds }
 import ./endings { Endings }
 import ./figures { average_cars, percent }
@@ -9,20 +9,16 @@ import ./fleet { Cars }
 import ./fraction { Fraction }
 import ./plan { Plan, Wave }
 import ./study { Study }
+import ./verdict { Standing, Verdict, is_ruled_out, verdict_on }
 
-pub fn report(
-  study: Study,
-  assessments: [Assessment],
-  method: Method,
-  shows_fractions: Bool,
-) -> Text {
+pub fn report(study: Study, assessments: [Assessment], shows_fractions: Bool) -> Text {
   require assessments.size == study.plans.size
 
   var blocks: List<Text> = [
     "Fleet: {cars_text(study.fleet.cars())} in {study.fleet.builds.size.with_noun("build", "builds")}\n",
   ]
 
-  if method is :bounds {
+  if assessments.any(each => each.method is :bounds) {
     blocks[0].add("Figures come from bounds, and are compared as printed.\n")
   }
 
@@ -153,15 +149,16 @@ fn verdict_block(study: Study, assessments: [Assessment]) -> Text {
 
   // Every plan that's ruled out is named.
   claim every at, each in assessments {
-    if each.is_ruled_out(study.needless_halt_limit) {
+    if is_ruled_out(each, study.needless_halt_limit) {
       result.contains(ruled_out_line(study.plans[at]))
     }
   }
 
+  verdict = verdict_on(assessments, study.needless_halt_limit)
   limit_line(study)
-    + recommendation_lines(study, assessments)
-    + passed_over_lines(study, assessments)
-    + ruled_out_lines(study, assessments)
+    + recommendation_lines(study.plans, verdict)
+    + passed_over_lines(study.plans, verdict.standings)
+    + ruled_out_lines(study.plans, verdict.standings)
 }
 
 fn limit_line(study: Study) -> Text {
@@ -169,53 +166,42 @@ fn limit_line(study: Study) -> Text {
   "Limit on a needless halt: {percent(limit)}\n"
 }
 
-fn recommendation_lines(study: Study, assessments: [Assessment]) -> Text {
-  best = mildest(assessments, study.needless_halt_limit) else return "No plan is recommended.\n"
-  var text = "Mildest worst case: plan \"{study.plans[best].name}\"\n"
-  for at, other in assessments {
-    if at != best and other.ties_with(assessments[best], study.needless_halt_limit) {
-      text.add(
-        "  It ties with \"{study.plans[at].name}\", and is no likelier to halt needlessly.\n"
-      )
+fn recommendation_lines(plans: [Plan], verdict: Verdict) -> Text {
+  best = verdict.recommended else return "No plan is recommended.\n"
+  var text = "Mildest worst case: plan \"{plans[best].name}\"\n"
+  for at, other in verdict.standings {
+    if at != best and other.ties_with(verdict.standings[best]) {
+      text.add("  It ties with \"{plans[at].name}\", and is no likelier to halt needlessly.\n")
     }
   }
 
-  text + indented(left_out_line(study.plans[best]))
+  text + indented(left_out_line(plans[best]))
 }
 
-fn passed_over_lines(study: Study, assessments: [Assessment]) -> Text {
-  most = assessments.map(each => each.cars_updated).max() else panic("a study has a plan")
+fn passed_over_lines(plans: [Plan], standings: [Standing]) -> Text {
   var text = ""
-  for at, assessment in assessments {
-    fewer = most - assessment.cars_updated
-    if fewer > 0 {
-      text.add(
-        "  Plan \"{study.plans[at].name}\" is passed over: it updates {cars_text(fewer)} fewer.\n"
-      )
+  for at, standing in standings {
+    if standing.is_passed_over() {
+      fewer = cars_text(standing.cars_short)
+      text.add("  Plan \"{plans[at].name}\" is passed over: it updates {fewer} fewer.\n")
     }
   }
 
   text
 }
 
-fn ruled_out_lines(study: Study, assessments: [Assessment]) -> Text {
-  claim every at, each in assessments {
-    if each.is_ruled_out(study.needless_halt_limit) {
-      result.contains(ruled_out_line(study.plans[at]))
-    }
+fn ruled_out_lines(plans: [Plan], standings: [Standing]) -> Text {
+  claim every at, each in standings {
+    if each.is_ruled_out { result.contains(ruled_out_line(plans[at])) }
   }
 
   var text = ""
-  for at, assessment in assessments {
-    invariant every earlier, each in assessments[..at] {
-      if each.is_ruled_out(study.needless_halt_limit) {
-        text.contains(ruled_out_line(study.plans[earlier]))
-      }
+  for at, standing in standings {
+    invariant every earlier, each in standings[..at] {
+      if each.is_ruled_out { text.contains(ruled_out_line(plans[earlier])) }
     }
 
-    if assessment.is_ruled_out(study.needless_halt_limit) {
-      text.add(ruled_out_line(study.plans[at]))
-    }
+    if standing.is_ruled_out { text.add(ruled_out_line(plans[at])) }
   }
 
   text
