@@ -150,7 +150,7 @@ fn verdict_block(study: Study, assessments: [Assessment]) -> Text {
   // Every plan that's ruled out is named.
   claim every at, each in assessments {
     if is_ruled_out(each, study.needless_halt_limit) {
-      result.contains(ruled_out_line(study.plans[at]))
+      names_as_ruled_out(result, study.plans[at].name)
     }
   }
 
@@ -192,23 +192,26 @@ fn passed_over_lines(plans: [Plan], standings: [Standing]) -> Text {
 
 fn ruled_out_lines(plans: [Plan], standings: [Standing]) -> Text {
   claim every at, each in standings {
-    if each.is_ruled_out { result.contains(ruled_out_line(plans[at])) }
+    if each.is_ruled_out { names_as_ruled_out(result, plans[at].name) }
   }
 
   var text = ""
   for at, standing in standings {
     invariant every earlier, each in standings[..at] {
-      if each.is_ruled_out { text.contains(ruled_out_line(plans[earlier])) }
+      if each.is_ruled_out { names_as_ruled_out(text, plans[earlier].name) }
     }
 
-    if standing.is_ruled_out { text.add(ruled_out_line(plans[at])) }
+    if standing.is_ruled_out {
+      text.add("  Plan \"{plans[at].name}\" is ruled out: it is too likely to halt needlessly.\n")
+    }
   }
 
   text
 }
 
-fn ruled_out_line(plan: Plan) -> Text {
-  "  Plan \"{plan.name}\" is ruled out: it is too likely to halt needlessly.\n"
+// This spells the line out again, so that the claims don't rest on the code that writes it.
+spec fn names_as_ruled_out(text: Str, name: Str) -> Bool {
+  text.contains("  Plan \"{name}\" is ruled out: it is too likely to halt needlessly.\n")
 }
 
 fn cars_text(cars: Cars) -> Text {
