@@ -1,9 +1,24 @@
 import server/scenarios { CommandResult, run_command }
-import ./samples { small_study, with_limit }
+import ./end_to_end/drafts { Draft, FaultDraft, PlanDraft, cars, plan, rest, staged }
+import ./samples { edited, small_study, with_limit }
 
 fn with_tool(scene: fn()) {
   files: [(Str, [u8])] = [("study.json", small_study)]
   scenarios.run(main, autostart: false, files: files, scene)
+}
+
+// Returns what the command prints for a study, which it has to accept with no warning.
+fn report_on(study: Str, options: Str = "") -> Text {
+  result = run_command("{options} -", input: study)
+  expect result.exit_code == 0 and result.stderr == ""
+  result.stdout
+}
+
+// Returns the lines of the report's last block.
+fn verdict_lines(study: Str, options: Str = "") -> List<Text> {
+  report_text = report_on(study, options)
+  block = report_text.split_text("\n\n").last() else panic("a split has a part")
+  block.lines().map(line => "{line}")
 }
 
 // Each of these figures was worked out by hand.
@@ -74,10 +89,10 @@ test "reports on a study from a file or standard input" with scenarios {
 
 test "a plan that stops short says so, and names the build it never reaches" with scenarios {
   with_tool(() => {
-    output = run_command("-", input: small_study.replace(`, {"day": 3, "cars": 3}`, "")).stdout
-    expect output.contains("    old (2 cars): no wave can\n  This plan never updates 3 cars.\n")
+    output = report_on(Draft { plans: [staged(), plan("new only", [cars(2, ["new"])])] }.json())
+    expect output.contains("    old (4 cars): no wave can\n  This plan never updates 8 cars.\n")
     expect output.ends_with(
-      "plan \"open\"\n  Plan \"new first\" is passed over: it updates 3 cars fewer.\n"
+      "plan \"staged\"\n  Plan \"new only\" is passed over: it updates 8 cars fewer.\n"
     )
   })
 }
@@ -87,44 +102,18 @@ const spring_release: Str = embed "../examples/spring-release.json"
 test "a plan that updates one car doesn't win the spring release" with scenarios {
   with_tool(() => {
     one_car = `{"name": "one car", "halt_at_reports": 3, "waves": [{"day": 0, "cars": 1}]}`
-    study = spring_release.replace(`"plans": [`, `"plans": [` + one_car + ",")
-    expect verdict_on(study) == [
+    study = edited(spring_release, `"plans": [`, `"plans": [` + one_car + ",")
+    expect verdict_lines(study) == [
       `Mildest worst case: plan "everyone"`,
       `  Plan "one car" is passed over: it updates 99,999 cars fewer.`,
     ]
   })
 }
 
-// Returns the lines of the report's last block.
-fn verdict_on(study: Str, args: Str = "-") -> List<Text> {
-  result = run_command(args, input: study)
-  expect result.exit_code == 0 and result.stderr == ""
-  block = result.stdout.split_text("\n\n").last() else panic("a split has a part")
-  block.lines().map(line => "{line}")
-}
-
-// A study of ten cars, in which one fault affects the four old ones.
-fn study_of(plans: [Text]) -> Text {
-  `
-    {
-      "fleet": {"new": 6, "old": 4},
-      "reporting": {"fault_chance": "50%", "false_chance": "10%", "delays": [{"days": 1, "share": 1}]},
-      "faults": [{"name": "charging", "builds": ["old"]}],
-      "plans": [PLANS]
-    }
-    `.replace("PLANS", plans.join(", "))
-}
-
-// The waves are two days apart, and each is given as its JSON from the value of "cars" on.
-fn plan_of(name: Str, waves: [Str], halt_at: Int = 1) -> Text {
-  listed = List.filled_by(waves.size, at => "\{\"day\": {2 * at}, \"cars\": {waves[at]}}")
-  "\{\"name\": \"{name}\", \"halt_at_reports\": {halt_at}, \"waves\": [{listed.join(", ")}]}"
-}
-
 test "a plan that stops short is passed over, whether it's milder or not" with scenarios {
   with_tool(() => {
-    (name, cars, fewer) = each(("one car", "1", "9 cars"), ("nine at once", "9", "1 car"))
-    expect verdict_on(study_of([plan_of("staged", ["2", `"rest"`]), plan_of(name, [cars])])) == [
+    (name, count, fewer) = each(("one car", 1, "9 cars"), ("nine at once", 9, "1 car"))
+    expect verdict_lines(Draft { plans: [staged(), plan(name, [cars(count)])] }.json()) == [
       `Mildest worst case: plan "staged"`,
       "  Plan \"{name}\" is passed over: it updates {fewer} fewer.",
     ]
@@ -133,12 +122,12 @@ test "a plan that stops short is passed over, whether it's milder or not" with s
 
 test "a plan can't win by leaving out the affected build" with scenarios {
   with_tool(() => {
-    study = study_of([
-      plan_of("new only", [`2, "builds": ["new"]`, `"rest", "builds": ["new"]`]),
-      plan_of("staged", ["2", `"rest"`]),
-    ])
+    study = Draft {
+      fleet: [("new", 1500), ("old", 1200)],
+      plans: [plan("new only", [cars(2, ["new"]), rest(["new"])]), staged()],
+    }.json()
 
-    expect verdict_on(study.replace(`"new": 6, "old": 4`, `"new": 1500, "old": 1200`)) == [
+    expect verdict_lines(study) == [
       `Mildest worst case: plan "staged"`,
       `  Plan "new only" is passed over: it updates 1,200 cars fewer.`,
     ]
@@ -148,12 +137,14 @@ test "a plan can't win by leaving out the affected build" with scenarios {
 test "plans that are passed over keep their rows, and are named in the study's order"
     with scenarios {
   with_tool(() => {
-    study = study_of([
-      plan_of("one short", ["2", "7"]),
-      plan_of("at once", [`"rest"`]),
-      plan_of("counted", ["2", "8"]),
-      plan_of("trial", ["3"]),
-    ])
+    study = Draft {
+      plans: [
+        plan("one short", [cars(2), cars(7)]),
+        plan("at once", [rest()]),
+        plan("counted", [cars(2), cars(8)]),
+        plan("trial", [cars(3)]),
+      ],
+    }.json()
 
     ending = `
       Worst cases
@@ -167,19 +158,21 @@ test "plans that are passed over keep their rows, and are named in the study's o
         Plan "one short" is passed over: it updates 1 car fewer.
         Plan "trial" is passed over: it updates 7 cars fewer.
       `
-    expect run_command("--exact -", input: study).stdout.ends_with("\n{ending}\n")
+    expect report_on(study, "--exact").ends_with("\n{ending}\n")
   })
 }
 
 test "if every plan leaves cars out, those that leave out the fewest compete" with scenarios {
   with_tool(() => {
-    study = study_of([
-      plan_of("trial", ["2"]),
-      plan_of("six at once", ["6"]),
-      plan_of("two then four", ["2", "4"]),
-    ])
+    study = Draft {
+      plans: [
+        plan("trial", [cars(2)]),
+        plan("six at once", [cars(6)]),
+        plan("two then four", [cars(2), cars(4)]),
+      ],
+    }.json()
 
-    expect verdict_on(study) == [
+    expect verdict_lines(study) == [
       `Mildest worst case: plan "two then four"`,
       "  This plan never updates 4 cars.",
       `  Plan "trial" is passed over: it updates 4 cars fewer.`,
@@ -189,14 +182,16 @@ test "if every plan leaves cars out, those that leave out the fewest compete" wi
 
 test "a plan that's passed over isn't named in a tie" with scenarios {
   with_tool(() => {
-    old_cars = `"rest", "builds": ["old"]`
-    study = study_of([
-      plan_of("old only", [old_cars]),
-      plan_of("old first", [old_cars, `"rest"`]),
-      plan_of("patient", [old_cars, `"rest"`], halt_at: 2),
-    ])
+    old_cars = rest(["old"])
+    study = Draft {
+      plans: [
+        plan("old only", [old_cars]),
+        plan("old first", [old_cars, rest()]),
+        plan("patient", [old_cars, rest()], halt_at: 2),
+      ],
+    }.json()
 
-    expect verdict_on(study) == [
+    expect verdict_lines(study) == [
       `Mildest worst case: plan "patient"`,
       `  It ties with "old first", and is no likelier to halt needlessly.`,
       `  Plan "old only" is passed over: it updates 6 cars fewer.`,
@@ -213,33 +208,37 @@ test "plans that update fewer cars add their own lines to the verdict, and chang
   sketches: [Sketch; 5],
 ) with scenarios {
   most = sketches.map(sketch => sketch.first + sketch.second).max() else panic("there are five")
-  var all = List<Text>(), fullest = List<Text>(), added_lines = List<Text>()
+  var all = List<PlanDraft>(), fullest = List<PlanDraft>(), added_lines = List<Text>()
   for at, sketch in sketches {
-    plan = plan_of("p{at}", ["{sketch.first}", "{sketch.second}"], sketch.halt_at)
-    all.push(plan)
+    sketched = plan("p{at}", [cars(sketch.first), cars(sketch.second)], sketch.halt_at)
+    all.push(sketched)
     fewer = (most - sketch.first - sketch.second).with_noun("car", "cars")
     if sketch.first + sketch.second == most {
-      fullest.push(plan)
+      fullest.push(sketched)
     } else {
       added_lines.push("  Plan \"p{at}\" is passed over: it updates {fewer} fewer.")
     }
   }
 
   with_tool(() => {
-    expect verdict_on(study_of(all)) == verdict_on(study_of(fullest)) + added_lines
+    expect verdict_lines(Draft { plans: all }.json())
+      == verdict_lines(Draft { plans: fullest }.json()) + added_lines
   })
 }
 
 test "a limit starts the verdict, and the plans that it rules out end it" with scenarios {
   with_tool(() => {
-    study = study_of([
-      plan_of("jumpy", ["2", "7"]),
-      plan_of("short and jumpy", ["2", "1"]),
-      plan_of("calm", ["2", "7"], halt_at: 2),
-      plan_of("calm too", ["2", "7"], halt_at: 2),
-    ])
+    study = Draft {
+      limit: "1/15",
+      plans: [
+        plan("jumpy", [cars(2), cars(7)]),
+        plan("short and jumpy", [cars(2), cars(1)]),
+        plan("calm", [cars(2), cars(7)], halt_at: 2),
+        plan("calm too", [cars(2), cars(7)], halt_at: 2),
+      ],
+    }.json()
 
-    expect verdict_on(with_limit(study, `"1/15"`)) == [
+    expect verdict_lines(study) == [
       "Limit on a needless halt: 6.667%",
       `Mildest worst case: plan "calm"`,
       `  It ties with "calm too", and is no likelier to halt needlessly.`,
@@ -253,8 +252,8 @@ test "a limit starts the verdict, and the plans that it rules out end it" with s
 
 test "a plan that stops short doesn't win because the fuller ones are ruled out" with scenarios {
   with_tool(() => {
-    study = study_of([plan_of("staged", ["2", `"rest"`]), plan_of("one car", ["1"])])
-    expect verdict_on(with_limit(study, `"1%"`)) == [
+    study = Draft { limit: "1%", plans: [staged(), plan("one car", [cars(1)])] }.json()
+    expect verdict_lines(study) == [
       "Limit on a needless halt: 1.000%",
       "No plan is recommended.",
       `  Plan "one car" is passed over: it updates 9 cars fewer.`,
@@ -265,8 +264,13 @@ test "a plan that stops short doesn't win because the fuller ones are ruled out"
 
 test "nor does one that's within the limit, and only one car short" with scenarios {
   with_tool(() => {
-    plans = [plan_of("careful", ["4", "15"], halt_at: 2), plan_of("jumpy", ["4", `"rest"`])]
-    study = study_of(plans).replace(`"new": 6, "old": 4`, `"old": 20`).replace("10%", "1%")
+    study = Draft {
+      fleet: [("old", 20)],
+      limit: "1%",
+      false_chance: "1%",
+      plans: [plan("careful", [cars(4), cars(15)], halt_at: 2), plan("jumpy", [cars(4), rest()])],
+    }.json()
+
     ending = `
       Worst cases
         plan     worst fault  cars reached  needless halt
@@ -278,20 +282,19 @@ test "nor does one that's within the limit, and only one car short" with scenari
         Plan "careful" is passed over: it updates 1 car fewer.
         Plan "jumpy" is ruled out: it is too likely to halt needlessly.
       `
-    result = run_command("-", input: with_limit(study, `"1%"`))
-    expect result.exit_code == 0 and result.stdout.ends_with("\n{ending}\n")
+    expect report_on(study).ends_with("\n{ending}\n")
   })
 }
 
 // Plans that differ only in their thresholds, which go from 1 to `count`.
-fn thresholds(count: Size, first_wave: Str) -> List<Text> {
-  List.filled_by(count, at => plan_of("halt at {at + 1}", [first_wave, `"rest"`], at + 1))
+fn thresholds(count: Size, first_wave: Int) -> List<PlanDraft> {
+  List.filled_by(count, at => plan("halt at {at + 1}", [cars(first_wave), rest()], at + 1))
 }
 
 test "a plan that's exactly at the limit is recommended, and --exact rounds the limit"
     with scenarios {
   with_tool(() => {
-    study = with_limit(study_of(thresholds(3, "2")), "0.01")
+    study = with_limit(Draft { plans: thresholds(3, first_wave: 2) }.json(), "0.01")
     ending = `
       Worst cases
         plan       worst fault  cars reached  needless halt
@@ -303,16 +306,16 @@ test "a plan that's exactly at the limit is recommended, and --exact rounds the 
       Mildest worst case: plan "halt at 2"
         Plan "halt at 1" is ruled out: it is too likely to halt needlessly.
       `
-    expect run_command("--exact -", input: study).stdout.ends_with("\n{ending}\n")
+    expect report_on(study, "--exact").ends_with("\n{ending}\n")
   })
 }
 
 test "a plan that's ruled out isn't named in a tie" with scenarios {
   with_tool(() => {
-    var plans = thresholds(3, "4")
-    plans.insert(2, plan_of("one car", ["1"]))
-    study = study_of(plans).replace(`"50%"`, "1").replace(`["old"]`, `["new", "old"]`)
-    expect verdict_on(with_limit(study, `"1/10"`)) == [
+    var plans = thresholds(3, first_wave: 4)
+    plans.insert(2, plan("one car", [cars(1)]))
+    faults: List<FaultDraft> = [FaultDraft { name: "charging", builds: ["new", "old"] }]
+    expect verdict_lines(Draft { limit: "1/10", fault_chance: "1", faults, plans }.json()) == [
       "Limit on a needless halt: 10.000%",
       `Mildest worst case: plan "halt at 3"`,
       `  It ties with "halt at 2", and is no likelier to halt needlessly.`,
@@ -324,23 +327,30 @@ test "a plan that's ruled out isn't named in a tie" with scenarios {
 
 test "1.0004% is within a limit of 1% only with --large" with scenarios {
   with_tool(() => {
-    plans = [plan_of("one first", ["1", `"rest"`]), plan_of("halt at 2", ["2", `"rest"`], 2)]
-    study = with_limit(study_of(plans).replace("10%", "1.0004%"), `"1%"`)
-    expect verdict_on(study) == [
+    study = Draft {
+      limit: "1%",
+      false_chance: "1.0004%",
+      plans: [
+        plan("one first", [cars(1), rest()]),
+        plan("halt at 2", [cars(2), rest()], halt_at: 2),
+      ],
+    }.json()
+
+    expect verdict_lines(study) == [
       "Limit on a needless halt: 1.000%",
       `Mildest worst case: plan "halt at 2"`,
       `  Plan "one first" is ruled out: it is too likely to halt needlessly.`,
     ]
 
-    expect verdict_on(study, "--large -")
+    expect verdict_lines(study, "--large")
       == ["Limit on a needless halt: 1.000%", `Mildest worst case: plan "one first"`]
   })
 }
 
 test "a limit that's null gives the same report as none" with scenarios {
   with_tool(() => {
-    study = study_of(thresholds(2, "2"))
-    expect verdict_on(study) == [`Mildest worst case: plan "halt at 1"`]
+    study = Draft { plans: thresholds(2, first_wave: 2) }.json()
+    expect verdict_lines(study) == [`Mildest worst case: plan "halt at 1"`]
     expect run_command("-", input: with_limit(study, "null")) == run_command("-", input: study)
   })
 }
@@ -348,7 +358,7 @@ test "a limit that's null gives the same report as none" with scenarios {
 test "a bad limit is named, and nothing is printed" with scenarios {
   with_tool(() => {
     reason = `must be a chance from 0 to 1, written like 0.025, "2.5%" or "1/40"`
-    expect run_command("-", input: with_limit(study_of(thresholds(1, "2")), `"150%"`))
+    expect run_command("-", input: Draft { limit: "150%", plans: [staged()] }.json())
       == CommandResult { exit_code: 1, stderr: "cars-reached: \"needless_halt_limit\": {reason}\n" }
   })
 }
@@ -364,16 +374,21 @@ test "a limit changes nothing above the verdict" with scenarios {
 
 test "a tie is named" with scenarios {
   with_tool(() => {
-    too_late = small_study.replace(`"days": 1`, `"days": 99`)
-    expect run_command("-", input: too_late).stdout.ends_with(
-      "plan \"open\"\n  It ties with \"new first\", and is no likelier to halt needlessly.\n"
-    )
+    too_late = Draft {
+      delays: [(99, "1")],
+      plans: [staged(), plan("new first", [cars(2, ["new"]), rest()])],
+    }.json()
+
+    expect verdict_lines(too_late) == [
+      `Mildest worst case: plan "staged"`,
+      `  It ties with "new first", and is no likelier to halt needlessly.`,
+    ]
   })
 }
 
 test "a mistake is reported with its place, and nothing is printed" with scenarios {
   with_tool(() => {
-    expect run_command("-", input: small_study.replace(`"rest"`, "5")) == CommandResult {
+    expect run_command("-", input: edited(small_study, `"rest"`, "5")) == CommandResult {
       exit_code: 1,
       stderr: "cars-reached: \"plans[0].waves[1].cars\": the wave's builds have 4 left to update\n",
     }
@@ -389,13 +404,16 @@ test "a mistake is reported with its place, and nothing is printed" with scenari
 
 test "names that print alike are refused" with scenarios {
   with_tool(() => {
-    staged = study_of([plan_of("staged", ["2", `"rest"`])])
-    builds = run_command("-", input: staged.replace(`"new": 6`, `"old\u200b": 6`))
+    study = Draft { fleet: [("old\u{200b}", 6), ("old", 4)], plans: [staged()] }.json()
+    builds = run_command("-", input: study)
     expect builds.exit_code == 1 and builds.stdout == ""
     expect builds.stderr.ends_with(": is already used\n")
 
-    plans = [plan_of("slow start", ["2", `"rest"`]), plan_of(`slow\u00a0start`, ["3", `"rest"`])]
-    expect run_command("-", input: study_of(plans)) == CommandResult {
+    plans: List<PlanDraft> = [
+      plan("slow start", [cars(2), rest()]),
+      plan("slow\u{a0}start", [cars(3), rest()]),
+    ]
+    expect run_command("-", input: Draft { plans }.json()) == CommandResult {
       exit_code: 1,
       stderr: "cars-reached: \"plans[1].name\": is already used\n",
     }
@@ -406,21 +424,21 @@ test "a name is printed as it was written, with its invisible characters and spa
     with scenarios {
   with_tool(() => {
     persian = "\u{646}\u{633}\u{62e}\u{647}\u{200c}\u{647}\u{627}"
-    study = study_of([plan_of("staged", [`2, "builds": ["old"]`, `"rest"`])])
-      .replace(`["old"]}],`, "[\"old\", \"{persian}\"]}],")
-      .replace(
-        `"new": 6, "old": 4`,
-        "\"old\": 4, \"Old\": 3, \"{persian}\": 2, \"old\u{a0}van\": 1",
-      )
-    result = run_command("-", input: study)
-    expect result.exit_code == 0
-    expect result.stdout.contains("""
+    output = report_on(
+      Draft {
+        fleet: [("old", 4), ("Old", 3), (persian, 2), ("old\u{a0}van", 1)],
+        faults: [FaultDraft { name: "charging", builds: ["old", persian] }],
+        plans: [plan("staged", [cars(2, ["old"]), rest()])],
+      }.json()
+    )
+
+    expect output.contains("""
         The early waves (day 0) can't reach:
           Old (3 cars): not until wave 2, on day 2
           {persian} (2 cars): not until wave 2, on day 2
           old\u{a0}van (1 car): not until wave 2, on day 2
       """)
-    expect result.stdout.contains(`With fault "charging", which affects 6 cars`)
+    expect output.contains(`With fault "charging", which affects 6 cars`)
   })
 }
 
@@ -465,10 +483,11 @@ fn lines_named(source: Str) -> List<Int?> {
 test "a plan that may take very long gets a warning, and still its figures" with scenarios {
   with_tool(() => {
     // Its threshold is out of reach, which keeps this test quick.
-    large = small_study
-      .replace(`"new": 3`, `"new": 3000`)
-      .replace(`"open", "halt_at_reports": 1`, `"open", "halt_at_reports": 9999`)
-      .replace(`{"day": 0, "cars": 1}`, `{"day": 0, "cars": 2001}, {"day": 1, "cars": 1}`)
+    large = Draft {
+      fleet: [("new", 3000), ("old", 2)],
+      plans: [plan("open", [cars(2001), cars(1), rest()], halt_at: 9999), staged()],
+    }.json()
+
     result = run_command("-", input: large)
     expect result.stderr
       == "cars-reached: plan open has large waves, so exact figures may take very long; try --large\n"
@@ -506,7 +525,7 @@ test "a complaint names the build or the field that's wrong" with scenarios {
       (`"new": 3`, `"new": 3, "old": 1`, `"fleet.old": is given twice`),
     )
 
-    expect run_command("-", input: small_study.replace(before, after))
+    expect run_command("-", input: edited(small_study, before, after))
       == CommandResult { exit_code: 1, stderr: "cars-reached: {complaint}\n" }
   })
 }
@@ -569,7 +588,7 @@ test "--large adds its line, and prints a small study's figures as they are with
   with_tool(() => {
     usual = run_command("study.json").stdout
     stdout =
-      usual.replace("builds\n", "builds\nFigures come from bounds, and are compared as printed.\n")
+      edited(usual, "builds\n", "builds\nFigures come from bounds, and are compared as printed.\n")
     expect run_command("--large study.json") == CommandResult { stdout }
   })
 }
@@ -580,7 +599,7 @@ test "--large refuses --exact, and the same mistakes in a study" with scenarios 
     stderr = "cars-reached: --large can't be used with --exact (see --help)\n"
     expect both == CommandResult { exit_code: 2, stderr }
 
-    mistaken = small_study.replace(`"rest"`, "5")
+    mistaken = edited(small_study, `"rest"`, "5")
     expect run_command("--large -", input: mistaken) == run_command("-", input: mistaken)
   })
 }
@@ -588,24 +607,20 @@ test "--large refuses --exact, and the same mistakes in a study" with scenarios 
 test "--large compares faults and plans as printed" with scenarios {
   with_tool(() => {
     // Every average is 10.00 as printed, but the second fault's and the calm plan's are higher.
-    study = `
-      {
-        "fleet": {"a": 20, "b": 20},
-        "reporting": {"fault_chance": "99%", "false_chance": "1%", "delays": [{"days": 1, "share": 1}]},
-        "faults": [
-          {"name": "first", "builds": ["a"]},
-          {"name": "second", "builds": ["b"], "fault_chance": "98%"}
-        ],
-        "plans": [PLANS]
-      }
-      `.replace(
-      "PLANS",
-      [
-        plan_of("jumpy", ["20", `"rest"`]),
-        plan_of("calm", ["20", `"rest"`], halt_at: 3),
-        plan_of("trial", ["4"]),
-      ].join(", "),
-    )
+    study = Draft {
+      fleet: [("a", 20), ("b", 20)],
+      fault_chance: "99%",
+      false_chance: "1%",
+      faults: [
+        FaultDraft { name: "first", builds: ["a"] },
+        FaultDraft { name: "second", builds: ["b"], fault_chance: "98%" },
+      ],
+      plans: [
+        plan("jumpy", [cars(20), rest()]),
+        plan("calm", [cars(20), rest()], halt_at: 3),
+        plan("trial", [cars(4)]),
+      ],
+    }.json()
 
     ending = `
       Worst cases
@@ -618,7 +633,7 @@ test "--large compares faults and plans as printed" with scenarios {
         It ties with "jumpy", and is no likelier to halt needlessly.
         Plan "trial" is passed over: it updates 36 cars fewer.
       `
-    expect run_command("--large -", input: study).stdout.ends_with("\n{ending}\n")
-    expect verdict_on(study)[0] == `Mildest worst case: plan "jumpy"`
+    expect report_on(study, "--large").ends_with("\n{ending}\n")
+    expect verdict_lines(study)[0] == `Mildest worst case: plan "jumpy"`
   })
 }

@@ -51,9 +51,15 @@ pub fn random_scenario(edit rng: random.Rng, most_cars: Int, steps: Int) -> Scen
   Scenario { plan, affected: builds_of(["", "a", "ac", "ac", "bcd"][rng.below(5)]), reporting }
 }
 
+// Replaces `before` in `text`, and fails the test if it isn't there.
+pub fn edited(text: Str, before: Str, after: Str) -> Text {
+  expect text.contains(before)
+  text.replace(before, after)
+}
+
 // Adds a limit on needless halts to a study's JSON. `limit` is JSON too.
 pub fn with_limit(study: Str, limit: Str) -> Text {
-  study.replace(`"fleet":`, "\"needless_halt_limit\": {limit}, \"fleet\":")
+  edited(study, `"fleet":`, "\"needless_halt_limit\": {limit}, \"fleet\":")
 }
 
 // A study that's small enough to work out by hand.
