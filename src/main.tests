@@ -32,8 +32,11 @@ pub fn complaint_about(source: Str) -> Text? {
 
 test "a file that's missing, or a command line with no study, exits with 2" with scenarios {
   with_tool(() => {
-    expect run_command("none")
-      == CommandResult { exit_code: 2, stderr: "cars-reached: \"none\": no such file or folder\n" }
+    expect run_command("missing.json") == CommandResult {
+      exit_code: 2,
+      stderr: "cars-reached: \"missing.json\": no such file or folder\n",
+    }
+
     expect run_command("").exit_code == 2
   })
 }

@@ -6,6 +6,11 @@ import ../main { with_tool }
 import ../samples { edited, small_study }
 import ./drafts { Draft, PlanDraft, cars, plan, rest, staged }
 
+fn check_refused(study: Str, complaint: Str) {
+  expect run_command("-", input: study)
+    == CommandResult { exit_code: 1, stderr: "cars-reached: {complaint}\n" }
+}
+
 // Some JSON with one mistake in it, at `path`.
 data Slip { path: Text, source: Text }
 
@@ -47,10 +52,39 @@ fn joined_with(take parts: List<Text>, at: Size, replacement: Str) -> Text {
 
 test "a mistake is reported with its place, and nothing is printed" with scenarios {
   with_tool(() => {
-    expect run_command("-", input: edited(small_study, `"rest"`, "5")) == CommandResult {
-      exit_code: 1,
-      stderr: "cars-reached: \"plans[0].waves[1].cars\": the wave's builds have 4 left to update\n",
-    }
+    check_refused(
+      edited(small_study, `"rest"`, "5"),
+      `"plans[0].waves[1].cars": the wave's builds have 4 left to update`,
+    )
+  })
+}
+
+test "a wave that splits an earlier one's builds, or needs too many cars, is refused"
+    with scenarios {
+  with_tool(() => {
+    (wave, complaint) = each(
+      (
+        cars(1, ["old"]),
+        `"plans[0].waves[1].builds": must have all of wave 1's builds, or none of them`,
+      ),
+      (cars(9), `"plans[0].waves[1].cars": the wave's builds have 8 left to update`),
+    )
+
+    check_refused(Draft { plans: [plan("staged", [cars(2), wave])] }.json(), complaint)
+  })
+}
+
+test "delays whose shares total 99% are refused" with scenarios {
+  with_tool(() => {
+    study = Draft { delays: [(1, "33%"), (2, "33%"), (3, "33%")], plans: [staged()] }.json()
+    check_refused(study, `"reporting.delays": the shares total less than 100%`)
+  })
+}
+
+test "a build that the fleet gives twice is refused" with scenarios {
+  with_tool(() => {
+    study = Draft { fleet: [("new", 6), ("old", 4), ("new", 1)], plans: [staged()] }.json()
+    check_refused(study, `"fleet.new": is given twice`)
   })
 }
 
@@ -62,8 +96,7 @@ test "a complaint names the build or the field that's wrong" with scenarios {
       (`"new": 3`, `"new": 3, "old": 1`, `"fleet.old": is given twice`),
     )
 
-    expect run_command("-", input: edited(small_study, before, after))
-      == CommandResult { exit_code: 1, stderr: "cars-reached: {complaint}\n" }
+    check_refused(edited(small_study, before, after), complaint)
   })
 }
 
@@ -83,9 +116,10 @@ test "wherever a mistake is, the complaint gives its whole path" with scenarios 
 
 test "a bad limit is named, and nothing is printed" with scenarios {
   with_tool(() => {
-    reason = `must be a chance from 0 to 1, written like 0.025, "2.5%" or "1/40"`
-    expect run_command("-", input: Draft { limit: "150%", plans: [staged()] }.json())
-      == CommandResult { exit_code: 1, stderr: "cars-reached: \"needless_halt_limit\": {reason}\n" }
+    check_refused(
+      Draft { limit: "150%", plans: [staged()] }.json(),
+      `"needless_halt_limit": must be a chance from 0 to 1, written like 0.025, "2.5%" or "1/40"`,
+    )
   })
 }
 
@@ -100,9 +134,7 @@ test "names that print alike are refused" with scenarios {
       plan("slow start", [cars(2), rest()]),
       plan("slow\u{a0}start", [cars(3), rest()]),
     ]
-    expect run_command("-", input: Draft { plans }.json()) == CommandResult {
-      exit_code: 1,
-      stderr: "cars-reached: \"plans[1].name\": is already used\n",
-    }
+
+    check_refused(Draft { plans }.json(), `"plans[1].name": is already used`)
   })
 }

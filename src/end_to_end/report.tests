@@ -62,6 +62,11 @@ const small_report = `
   Mildest worst case: plan "new first"
   `
 
+const two_trials: Str = embed "cases/two-trials.json"
+const two_trials_report: Str = embed "cases/two-trials.txt"
+const tied_faults: Str = embed "cases/tied-faults.json"
+const tied_faults_report: Str = embed "cases/tied-faults.txt"
+
 test "reports on a study from a file or standard input" with scenarios {
   with_tool(() => {
     expect run_command("--exact study.json") == CommandResult { stdout: "{small_report}\n" }
@@ -100,5 +105,16 @@ test "a name is printed as it was written, with its invisible characters and spa
           old\u{a0}van (1 car): not until wave 2, on day 2
       """)
     expect output.contains(`With fault "charging", which affects 6 cars`)
+  })
+}
+
+test "waves may share a day, and a build with no cars is named as out of reach" with scenarios {
+  with_tool(() => { expect report_on(two_trials, "--exact") == two_trials_report })
+}
+
+test "an average may round up to all the affected cars, and the first of tied faults is the worst"
+    with scenarios {
+  with_tool(() => {
+    expect report_on(tied_faults, "--exact") == tied_faults_report
   })
 }
