@@ -1,8 +1,10 @@
 #!/usr/bin/env python3
 # Compares each figure of --large with its exact fraction, on seeded studies whose waves are large
 # enough that the bounds leave outcomes out, and whose thresholds are close enough to matter.
-import json, os, random, re, subprocess, sys
+import random, re, sys
 from fractions import Fraction
+
+from program import report_on
 
 STUDIES = 40
 AUDIENCES = [["abcde"] * 3, ["ab", "ab", "abcde"], ["ab", "abc", "abcde"], ["ab", "cd", "abcde"],
@@ -29,8 +31,7 @@ def random_study():
 
 
 def figures(study, option):
-    output = subprocess.run([os.environ["PROGRAM"], option, "-"], input=json.dumps(study),
-                            capture_output=True, text=True, check=True).stdout
+    output = report_on(study, option)
     return re.findall(r"^    (?:halts|finishes|needless|affected).*?  +(\S+)(?:  exactly (\S+))?$",
                       output, re.MULTILINE)
 

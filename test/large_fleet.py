@@ -5,9 +5,11 @@
 # The figures are checked against a model with 40 digits. It first picks out each updated car as a
 # candidate, with the higher of the two chances of being heard from, and then asks how many of the
 # candidates are of the kind that has that chance. They all report, and so do some of the others.
-import json, os, random, re, subprocess
+import random, re
 from decimal import Decimal, getcontext
 from math import comb
+
+from program import report_on
 
 STUDIES = 12
 HALT_AT = 100
@@ -66,11 +68,7 @@ for number in range(STUDIES):
         "plans": [{"name": "p", "halt_at_reports": HALT_AT,
                    "waves": [{"day": day, "cars": fleet * percent // 100} for day, percent in WAVES]}],
     }
-    try:
-        output = subprocess.run([os.environ["PROGRAM"], "--large", "-"], input=json.dumps(study),
-                                capture_output=True, text=True, check=True, timeout=10).stdout
-    except subprocess.TimeoutExpired:
-        raise SystemExit(f"no answer in 10 s for {json.dumps(study)}")
+    output = report_on(study, "--large", most_seconds=10)
 
     average = 0
     for at, (day, percent) in enumerate(WAVES):

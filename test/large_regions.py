@@ -3,8 +3,10 @@
 # meet. The delays, chances, thresholds and affected builds are drawn at random.
 #
 # With no doubt, the average number of reports says where the rollout stops, and so gives each figure.
-import json, os, random, re, subprocess
+import random, re
 from fractions import Fraction
+
+from program import report_on
 
 STUDIES = 40
 FLEET = 1_000_000
@@ -60,10 +62,5 @@ for plans, faults, most_seconds in [(1, 1, 10), (2, 3, 60)]:
         while not (case := random_case(plans, faults)):
             pass
         averages, study = case
-        try:
-            output = subprocess.run([os.environ["PROGRAM"], "--large", "-"], input=json.dumps(study),
-                                    capture_output=True, text=True, check=True,
-                                    timeout=most_seconds).stdout
-        except subprocess.TimeoutExpired:
-            raise SystemExit(f"no answer in {most_seconds} s for {json.dumps(study)}")
+        output = report_on(study, "--large", most_seconds)
         assert re.findall(r"on average +(\S+)", output) == averages, (study, output)

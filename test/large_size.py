@@ -4,9 +4,11 @@
 # It's slowest when half the fleet is affected and the reports only just reach the threshold, so the
 # chances here are chosen for that. Exact fractions are out of reach at this size, so the last halt
 # is checked against a model in floats, which counts in another way.
-import json, os, re, subprocess
+import os, re
 from itertools import accumulate
 from math import exp, lgamma, log
+
+from program import report_on
 
 HALT_AT = 1000
 DELAYS = {1: 0.5, 4: 0.3, 10: 0.2}
@@ -69,9 +71,7 @@ def processor_seconds():
 for fleet, most_seconds in [(100_000, 10), (1_000_000, 60)]:
     for name, first_builds in FIRST_BUILDS.items():
         start = processor_seconds()
-        output = subprocess.run([os.environ["PROGRAM"], "--large", "-"], text=True, check=True,
-                                input=json.dumps(study(fleet, first_builds)),
-                                capture_output=True).stdout
+        output = report_on(study(fleet, first_builds), "--large")
         seconds = processor_seconds() - start
         print(f"{fleet:,} cars, first from {name}: {seconds:.1f} s")
         assert seconds < most_seconds

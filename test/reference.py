@@ -1,9 +1,11 @@
 #!/usr/bin/env python3
 # Compares the built program's exact fractions with the textbook formulas, in Python's own
 # arithmetic, on waves that are too large for the model that plays out every history.
-import json, os, re, subprocess
+import re
 from fractions import Fraction
 from math import comb
+
+from program import report_on
 
 FLEET = {"a": 900, "b": 80, "c": 4000}
 AFFECTED = {"b", "c"}
@@ -72,8 +74,7 @@ study = {
         "waves": [{"day": day, "cars": cars, "builds": list(builds)} for day, cars, builds in WAVES],
     }],
 }
-output = subprocess.run([os.environ["PROGRAM"], "--exact", "-"], input=json.dumps(study),
-                        capture_output=True, text=True, check=True).stdout
+output = report_on(study, "--exact")
 printed = re.findall(r"exactly (\S+)", output)
 assert printed == [str(figure) for figure in figures(set()) + figures(AFFECTED)], output
 assert sum(map(Fraction, printed[:4])) == sum(map(Fraction, printed[5:9])) == 1

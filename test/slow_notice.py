@@ -1,6 +1,8 @@
 #!/usr/bin/env python3
 # Whatever makes a study slow, the program has to say so, or its user can't tell it from a hang.
-import json, os, select, subprocess, time
+import select, time
+
+from program import start_on_one_core
 
 NOTICE = b"cars-reached: still working. Exact figures for this study may take very long; try --large\n"
 PATIENCE = 40  # The notice is due after 10 s, and the rest is for a busy machine.
@@ -42,10 +44,7 @@ STUDIES = {
 runs, silent = {}, []
 try:
     for name, slow in STUDIES.items():
-        with open(f"{name}.json", "w") as file:
-            json.dump(slow, file)
-        runs[name] = subprocess.Popen([os.environ["PROGRAM"], file.name], stderr=subprocess.PIPE,
-                                      env={**os.environ, "STET_CORES": "1"})
+        runs[name] = start_on_one_core(slow, f"{name}.json")
 
     deadline = time.monotonic() + PATIENCE
     for name, run in runs.items():

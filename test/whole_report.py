@@ -2,9 +2,11 @@
 # Compares every word that the built program prints with a plain model's report, on seeded studies,
 # with --exact and with --large, and with and without a limit on needless halts. The model is written
 # from SPEC.md and NOTES.md, and plays each rollout forward a car at a time.
-import json, os, random, subprocess
+import json, random
 from collections import Counter, defaultdict, namedtuple
 from fractions import Fraction
+
+from program import report_on
 
 STUDIES = 300
 CHANCES = ["0", "1", "1/3", "0.25", "90%", "0.000001", "99.9999%"]
@@ -274,8 +276,7 @@ def with_random_limit(study):
 
 def check(study, option):
     """Returns the report's last lines, which give the verdict."""
-    output = subprocess.run([os.environ["PROGRAM"], option, "-"], input=json.dumps(study),
-                            capture_output=True, text=True, check=True).stdout
+    output = report_on(study, option)
     printed = [" ".join(line.split()) for line in output.splitlines() if line.strip()]
     figure = exact_figure if option == "--exact" else large_figures(printed)
     expected = list(report_lines(study, figure))
