@@ -1,9 +1,19 @@
 #!/usr/bin/env python3
 # Runs --large on waves of 1%, 5%, 25% and the rest, against the times that it has to meet.
 #
-# It's slowest when half the fleet is affected and the reports only just reach the threshold, so the
-# chances here are chosen for that. Exact fractions are out of reach at this size, so the last halt
-# is checked against a model in floats, which counts in another way.
+# Run it with --thorough, as the gate does, or on what `stet build` writes:
+#
+#     stet test --thorough --scripts --only large_time_limits
+#     PROGRAM=tmp/main test/large_time_limits.py
+#
+# Without --thorough, scripts get a development build, which is over three times slower and can fail
+# here. The limits are promised by the clock on four cores, but the clock would also count the
+# scripts that run alongside. So they're held against the total of all the cores' time, which asks
+# more than the promise does.
+#
+# A study is slowest when half the fleet is affected and the reports only just reach the threshold,
+# so the chances here are chosen for that. Exact fractions are out of reach at this size, so the last
+# halt is checked against a model in floats, which counts in another way.
 import os, re
 from itertools import accumulate
 from math import exp, lgamma, log
@@ -64,7 +74,6 @@ def chance_of_finishing(fleet, affected):
 
 
 def processor_seconds():
-    """This totals all the cores' time. The clock would also count the scripts that run alongside."""
     return os.times().children_user + os.times().children_system
 
 
@@ -73,8 +82,8 @@ for fleet, most_seconds in [(100_000, 10), (1_000_000, 60)]:
         start = processor_seconds()
         output = report_on(study(fleet, first_builds), "--large")
         seconds = processor_seconds() - start
-        print(f"{fleet:,} cars, first from {name}: {seconds:.1f} s")
-        assert seconds < most_seconds
+        print(f"{fleet:,} cars, first from {name}: {seconds:.1f} s of processor time")
+        assert seconds < most_seconds, f"over {most_seconds} s. If this ran without --thorough, add it."
         if name == "the whole fleet":
             expected = chance_of_finishing(fleet, affected=fleet * 55 // 100)  # the first fault
             assert 0.01 < expected < 0.99

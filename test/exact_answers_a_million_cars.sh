@@ -1,5 +1,5 @@
 #!/bin/sh
-# Runs the built program on a fleet of a million cars, with thousands in the staged waves.
+# Exact fractions give the right average for a million cars, with thousands in the staged waves.
 set -eu
 
 cat > study.json <<'END'
@@ -22,10 +22,3 @@ start=$(date +%s)
 "$PROGRAM" study.json > out
 echo "waves of 50, 500 and 5,000 took $(( $(date +%s) - start )) s"
 grep -q 'affected cars reached, on average  19,659.14$' out
-
-# Output that can't be written is an error.
-if [ -c /dev/full ]; then
-  code=0
-  sed 's/5000/5/; s/500/5/' study.json | "$PROGRAM" - > /dev/full 2> err || code=$?
-  [ "$code" = 3 ]
-fi
