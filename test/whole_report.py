@@ -1,7 +1,7 @@
 #!/usr/bin/env python3
 # Compares every word that the built program prints with a plain model's report, on seeded studies,
 # with --exact and with --large, and with and without a limit on needless halts. The model is written
-# from SPEC.md and NOTES.md, and plays each rollout forward a car at a time.
+# from SPEC.md, README.md and NOTES.md, and plays each rollout forward a car at a time.
 import json, random
 from collections import Counter, defaultdict, namedtuple
 from fractions import Fraction
@@ -10,6 +10,26 @@ from program import report_on
 
 STUDIES = 300
 CHANCES = ["0", "1", "1/3", "0.25", "90%", "0.000001", "99.9999%"]
+
+# The studies have to reach these, or the comparison would say nothing about them.
+BOUNDS = {"<0.001%", ">99.999%", "<0.01"}
+RARE_CASES = BOUNDS | {
+    "several late builds",
+    "a tie with an earlier plan",
+    "a tie with a later plan",
+    "a competitor is less mild",
+    "a milder plan is passed over",
+    "an equally mild plan is passed over",
+    "no plan is passed over",
+}
+RARE_CASES_WITH_LIMIT = RARE_CASES | {
+    "a plan is at the limit",
+    "a milder plan is ruled out",
+    "an equally mild plan is ruled out",
+    "a plan is passed over and ruled out",
+    "all are ruled out",
+    "only a short plan is within",
+}
 
 
 def chance(text):
@@ -115,7 +135,7 @@ def ending_lines(halts, finishes, figure):
     yield f"finishes {figure(finishes, percent).text}"
 
 
-def coverage_lines(fleet, waves):
+def late_lines(fleet, waves):
     late = []
     for build, cars in fleet.items():
         reach = [(number, wave["day"]) for number, wave in enumerate(waves, 1)
@@ -124,7 +144,11 @@ def coverage_lines(fleet, waves):
             late.append(f"{build} ({counted(cars, 'car')}): no wave can")
         elif reach[0][1] != waves[0]["day"]:
             late.append(f"{build} ({counted(cars, 'car')}): not until wave %d, on day %d" % reach[0])
-    seen["several late builds"] += len(late) > 1
+    return late
+
+
+def coverage_lines(fleet, waves):
+    late = late_lines(fleet, waves)
     early = f"The early waves (day {waves[0]['day']})"
     return [f"{early} can't reach:"] + late if late else [f"{early} can reach every build."]
 
@@ -138,80 +162,115 @@ def left_out_lines(fleet, plan):
     return [f"This plan never updates {counted(cars, 'car')}."] if cars else []
 
 
-def report_lines(study, figure):
-    fleet, plans, standings = study["fleet"], study["plans"], []
-    yield f"Fleet: {counted(sum(fleet.values()), 'car')} in {counted(len(fleet), 'build')}"
+# What a plan is compared on, in that order. `at` is its place in the study.
+Standing = namedtuple("Standing", "worst needless at")
+
+# `limit` is as it's compared, and `best` is a standing. Either may be None. The rest are lists of
+# standings, in the study's order.
+Verdict = namedtuple("Verdict", "limit best ties standings fullest ruled_out competitors")
+
+
+def section(study, plan, figure):
+    """Returns a plan's lines, its worst fault, that fault's average, and its needless halt."""
+    fleet = study["fleet"]
+    lines = [f'Plan "{plan["name"]}", which halts at {counted(plan["halt_at_reports"], "report")}',
+             "wave day cars drawn from"]
+    for number, wave in enumerate(plan["waves"], 1):
+        is_all = len(wave["builds"]) == len(fleet)
+        audience = "the whole fleet" if is_all else ", ".join(wave["builds"])
+        lines.append(f"{number} {wave['day']} {wave['cars']} {audience}")
+    lines += coverage_lines(fleet, plan["waves"]) + left_out_lines(fleet, plan)
+
+    halts, finishes, _ = played(study, plan, {})
+    lines += ["With no fault", *ending_lines(halts, finishes, figure)]
+    needless = figure(1 - finishes, percent)
+    lines.append(f"needless halt {needless.text}")
+    by_fault = {}
+    for fault in study["faults"]:
+        halts, finishes, reached = played(study, plan, fault)
+        cars = counted(sum(fleet[build] for build in fault["builds"]), "car")
+        lines.append(f'With fault "{fault["name"]}", which affects {cars}')
+        lines += ending_lines(halts, finishes, figure)
+        by_fault[fault["name"]] = figure(reached, average)
+        lines.append(f"affected cars reached, on average {by_fault[fault['name']].text}")
+    name, worst = max(by_fault.items(), key=lambda entry: entry[1].compared)
+    return lines, name, worst, needless
+
+
+def model_report(study, figure):
+    """Returns the report's lines, and its verdict."""
+    fleet, standings, rows = study["fleet"], [], []
+    lines = [f"Fleet: {counted(sum(fleet.values()), 'car')} in {counted(len(fleet), 'build')}"]
     if figure is not exact_figure:
-        yield "Figures come from bounds, and are compared as printed."
-    rows = []
-    for plan in plans:
-        yield f'Plan "{plan["name"]}", which halts at {counted(plan["halt_at_reports"], "report")}'
-        yield "wave day cars drawn from"
-        for number, wave in enumerate(plan["waves"], 1):
-            is_all = len(wave["builds"]) == len(fleet)
-            audience = "the whole fleet" if is_all else ", ".join(wave["builds"])
-            yield f"{number} {wave['day']} {wave['cars']} {audience}"
-        yield from coverage_lines(fleet, plan["waves"]) + left_out_lines(fleet, plan)
+        lines.append("Figures come from bounds, and are compared as printed.")
+    for at, plan in enumerate(study["plans"]):
+        plan_lines, fault_name, worst, needless = section(study, plan, figure)
+        lines += plan_lines
+        standings.append(Standing(worst.compared, needless.compared, at))
+        rows.append(f"{plan['name']} {fault_name} {worst.rounded} {needless.rounded}")
 
-        halts, finishes, _ = played(study, plan, {})
-        yield "With no fault"
-        yield from ending_lines(halts, finishes, figure)
-        needless = figure(1 - finishes, percent)
-        yield f"needless halt {needless.text}"
-        by_fault = {}
-        for fault in study["faults"]:
-            halts, finishes, reached = played(study, plan, fault)
-            cars = counted(sum(fleet[build] for build in fault["builds"]), "car")
-            yield f'With fault "{fault["name"]}", which affects {cars}'
-            yield from ending_lines(halts, finishes, figure)
-            by_fault[fault["name"]] = figure(reached, average)
-            yield f"affected cars reached, on average {by_fault[fault['name']].text}"
-        name, worst = max(by_fault.items(), key=lambda entry: entry[1].compared)
-        standings.append((worst.compared, needless.compared, len(standings)))
-        rows.append(f"{plan['name']} {name} {worst.rounded} {needless.rounded}")
-
-    yield "Worst cases"
-    yield "plan worst fault cars reached needless halt"
-    yield from rows
-    yield from verdict_lines(study, standings, figure)
+    verdict = judge(study, standings, figure)
+    lines += ["Worst cases", "plan worst fault cars reached needless halt", *rows]
+    return lines + list(verdict_lines(study, verdict)), verdict
 
 
-def verdict_lines(study, standings, figure):
-    plans, ruled_out = study["plans"], []
+def judge(study, standings, figure):
+    plans, limit, ruled_out = study["plans"], None, []
     if "needless_halt_limit" in study:
-        limit = chance(study["needless_halt_limit"])
-        yield f"Limit on a needless halt: {percent(limit)}"
-        compared = limit if figure is exact_figure else as_printed(percent(limit))
-        ruled_out = [each for each in standings if each[1] > compared]
-        seen["a plan is at the limit"] += any(each[1] == compared for each in standings)
+        exact = chance(study["needless_halt_limit"])
+        limit = exact if figure is exact_figure else as_printed(percent(exact))
+        ruled_out = [each for each in standings if each.needless > limit]
 
     most = max(map(updated, plans))
-    fullest = [each for each in standings if updated(plans[each[2]]) == most]
+    fullest = [each for each in standings if updated(plans[each.at]) == most]
     competitors = [each for each in fullest if each not in ruled_out]
-    if competitors:
-        mildest, _, best = min(competitors)
-        yield f'Mildest worst case: plan "{plans[best]["name"]}"'
-        for worst, _, at in competitors:
-            if at != best and worst == mildest:
-                seen["a tie with an earlier plan" if at < best else "a tie with a later plan"] += 1
-                yield f'It ties with "{plans[at]["name"]}", and is no likelier to halt needlessly.'
-        yield from left_out_lines(study["fleet"], plans[best])
-        for each in standings:
-            if each not in competitors and each[0] <= mildest:
-                kind = "a milder" if each[0] < mildest else "an equally mild"
-                seen[f"{kind} plan is {'ruled out' if each in fullest else 'passed over'}"] += 1
-        seen["a competitor is less mild"] += max(competitors)[0] > mildest
+    best = min(competitors, default=None)
+    ties = [each for each in competitors if each != best and each.worst == best.worst]
+    return Verdict(limit, best, ties, standings, fullest, ruled_out, competitors)
+
+
+def verdict_lines(study, verdict):
+    plans = study["plans"]
+    if "needless_halt_limit" in study:
+        yield f"Limit on a needless halt: {percent(chance(study['needless_halt_limit']))}"
+    if verdict.best:
+        yield f'Mildest worst case: plan "{plans[verdict.best.at]["name"]}"'
+        for each in verdict.ties:
+            yield f'It ties with "{plans[each.at]["name"]}", and is no likelier to halt needlessly.'
+        yield from left_out_lines(study["fleet"], plans[verdict.best.at])
     else:
         yield "No plan is recommended."
-        seen["all are ruled out" if ruled_out == standings else "only a short plan is within"] += 1
 
     for plan in plans:
-        if fewer := most - updated(plan):
+        if fewer := max(map(updated, plans)) - updated(plan):
             yield f'Plan "{plan["name"]}" is passed over: it updates {counted(fewer, "car")} fewer.'
-    for _, _, at in ruled_out:
-        seen["a plan is passed over and ruled out"] += updated(plans[at]) < most
-        yield f'Plan "{plans[at]["name"]}" is ruled out: it is too likely to halt needlessly.'
-    seen["no plan is passed over"] += fullest == standings
+    for each in verdict.ruled_out:
+        yield f'Plan "{plans[each.at]["name"]}" is ruled out: it is too likely to halt needlessly.'
+
+
+def rare_cases_in(study, verdict, output):
+    limit, best, ties, standings, fullest, ruled_out, competitors = verdict
+    yield from BOUNDS.intersection(output.split())
+    if any(len(late_lines(study["fleet"], plan["waves"])) > 1 for plan in study["plans"]):
+        yield "several late builds"
+    if any(each.needless == limit for each in standings):
+        yield "a plan is at the limit"
+    if any(each not in fullest for each in ruled_out):
+        yield "a plan is passed over and ruled out"
+    if fullest == standings:
+        yield "no plan is passed over"
+    if not best:
+        yield "all are ruled out" if ruled_out == standings else "only a short plan is within"
+        return
+
+    if max(competitors).worst > best.worst:
+        yield "a competitor is less mild"
+    for each in ties:
+        yield "a tie with an earlier plan" if each.at < best.at else "a tie with a later plan"
+    for each in standings:
+        if each not in competitors and each.worst <= best.worst:
+            kind = "a milder" if each.worst < best.worst else "an equally mild"
+            yield f"{kind} plan is {'ruled out' if each in fullest else 'passed over'}"
 
 
 def some_of(builds):
@@ -275,27 +334,24 @@ def with_random_limit(study):
 
 
 def check(study, option):
-    """Returns the report's last lines, which give the verdict."""
+    """Returns the report's last lines, which give the verdict, and the rare cases that it reaches."""
     output = report_on(study, option)
     printed = [" ".join(line.split()) for line in output.splitlines() if line.strip()]
     figure = exact_figure if option == "--exact" else large_figures(printed)
-    expected = list(report_lines(study, figure))
+    expected, verdict = model_report(study, figure)
     assert printed == expected, "\n".join([json.dumps(study), output] + expected)
-    seen.update(bound for bound in ["<0.001%", ">99.999%", "<0.01"] if bound in output.split())
-    return output.split("\n\n")[-1]
+    return output.split("\n\n")[-1], list(rare_cases_in(study, verdict, output))
 
 
 rng = random.Random(1)
 unlimited = [random_study() for _ in range(STUDIES)]
 limited = [with_random_limit(study) for study in unlimited]
-for studies, rare_lines in [(unlimited, 10), (limited, 16)]:
-    verdicts = []
+for studies, required in [(unlimited, RARE_CASES), (limited, RARE_CASES_WITH_LIMIT)]:
+    verdicts = {}
     for option in ["--exact", "--large"]:
-        seen = Counter()
-        verdicts.append([check(study, option) for study in studies])
+        verdicts[option], cases = zip(*(check(study, option) for study in studies))
+        reached = Counter(case for each in cases for case in each)
+        print(option, dict(reached))
+        assert set(reached) == required, f"missed or not listed: {set(reached) ^ required}"
 
-        # The studies have to reach the rare lines, or the comparison would say nothing about them.
-        print(option, dict(seen))
-        assert len(+seen) == rare_lines
-
-    assert verdicts[0] != verdicts[1], "no verdict turned on comparing as printed"
+    assert verdicts["--exact"] != verdicts["--large"], "no verdict turned on comparing as printed"
