@@ -57,85 +57,6 @@ test "a fault in a build that only the last wave reaches is never caught" {
   expect summary(plan, "b", after_days(0, Fraction.of(1), Fraction.of(0))) == "0 0 | 1 | 7"
 }
 
-type UpTo3 = Int where 0 <= it <= 3
-
-table Odds  | in_12: Int {
-  sometimes | 4
-  usually   | 9
-  always    | 12
-  no_chance | 0
-}
-
-table Audience | letters: Str {
-  all_three    | "abc"
-  a_and_b      | "ab"
-  b_and_c      | "bc"
-  only_a       | "a"
-  only_c       | "c"
-}
-
-data Step { days_later: UpTo3, audience: Audience, extra_cars: UpTo3 }
-
-data Case {
-  spare_cars: [UpTo3; 3],
-  is_affected: [Bool; 3],
-  steps: [Step; 5],
-  fault_odds: Odds,
-  false_odds: Odds,
-  delays: [UpTo3; 2],
-  extra_reports: UpTo3,
-}
-
-fn check_against_model(case: Case) {
-  counts: List<Cars> = case.spare_cars.map(cars => cars + 1)
-  var plan = Plan("generated", case.extra_reports + 1, fleet_of(counts))
-  var waves = List<ModelWave>(), day = 0
-  for step in case.steps {
-    day += step.days_later
-    cars = step.extra_cars + 1
-    plan.add_wave(day, builds_of(step.audience.letters), :exactly(cars)) catch _ { continue }
-    builds: List<Size> = step.audience.letters.bytes.map(letter => Int(letter - 'a'))
-    waves.push(ModelWave { day, builds, cars })
-  }
-
-  delays: List<(Int, Fraction)> = [
-    (case.delays[0], Fraction.of(2, 5)),
-    (case.delays[1], Fraction.of(3, 5)),
-  ]
-  builds = List.filled_by(3, at => {
-    odds = if case.is_affected[at] { case.fault_odds } else { case.false_odds }
-    ModelBuild {
-      cars: counts[at],
-      is_affected: case.is_affected[at],
-      reports: Fraction.of(odds.in_12, 12),
-      keeps_quiet: Fraction.of(12 - odds.in_12, 12),
-    }
-  })
-
-  expected = Model { builds, waves, delays, halt_at: case.extra_reports + 1 }.play()
-
-  var affected = BuildNames()
-  for at, build in plan.fleet.builds {
-    if case.is_affected[at] { affected.add(build.name) }
-  }
-
-  outcome = follow(plan, affected, Reporting {
-    fault_chance: Fraction.of(case.fault_odds.in_12, 12).reduced(),
-    false_chance: Fraction.of(case.false_odds.in_12, 12).reduced(),
-    delays: Delays(delays.map(((days, share)) => DelayShare { days, share })),
-  })
-
-  for at, halt in expected.halts { expect outcome.endings.halt_before(at).reduced() == halt }
-  expect outcome.endings.finish().reduced() == expected.finishes
-  expect outcome.endings.any_halt().add(expected.finishes).is_one()
-  expect outcome.affected_reached.reduced() == expected.affected_reached
-}
-
-test "matches a model that plays out every history" (case: Case) {
-  set_time_limit(120s)
-  check_against_model(case)
-}
-
 test "a plan that can never halt is quick, and reaches every affected car" {
   var plan = Plan("no brakes", Int.max_value(), fleet_of([400, 600]))
   plan.add_wave(0, builds_of("ab"), :exactly(100))
@@ -154,15 +75,28 @@ test "the largest fleet and the latest day don't overflow" {
     == "0 1/{most} | {most - 1}/{most} | 1"
 }
 
-// The tests below need no model, so they can try larger waves. They're about harm that must never
-// happen, however the figures are worked out.
-
+type UpTo3 = Int where 0 <= it <= 3
 type UpTo7 = Int where 0 <= it <= 7
+
+table Odds  | in_12: Int {
+  sometimes | 4
+  usually   | 9
+  always    | 12
+  no_chance | 0
+}
+
+table Audience | letters: Str {
+  all_three    | "abc"
+  a_and_b      | "ab"
+  b_and_c      | "bc"
+  only_a       | "a"
+  only_c       | "c"
+}
 
 data Stage { days_later: UpTo3, audience: Audience, extra_cars: UpTo7 }
 
 data Release {
-  spare_dozens: [UpTo3; 3],
+  build_sizes: [UpTo3; 3],
   is_affected: [Bool; 3],
   stages: [Stage; 6],
   fault_odds: Odds,
@@ -172,16 +106,26 @@ data Release {
 }
 
 // A stage that the plan refuses is left out.
-fn Release.plan(self) -> Plan {
-  counts: List<Cars> = @spare_dozens.map(dozens => 8 + 12 * dozens)
+fn Release.plan_for(self, counts: [Cars], stages: [Stage]) -> Plan {
   var plan = Plan("generated", @extra_reports + 1, fleet_of(counts)), day = 0
-  for stage in @stages {
+  for stage in stages {
     day += stage.days_later
     size: WaveSize = :exactly(stage.extra_cars + 1)
     plan.add_wave(day, builds_of(stage.audience.letters), size) catch _ {}
   }
 
   plan
+}
+
+fn Release.plan(self) -> Plan {
+  counts: List<Cars> = @build_sizes.map(dozens => 8 + 12 * dozens)
+  @plan_for(counts, @stages)
+}
+
+// The model can only play out five waves of up to four cars, from builds of up to four.
+fn Release.tiny_plan(self) -> Plan {
+  counts: List<Cars> = @build_sizes.map(cars => cars + 1)
+  @plan_for(counts, @stages[..5].map(stage => Stage { ..stage, extra_cars: stage.extra_cars % 4 }))
 }
 
 fn Release.affected(self) -> BuildNames {
@@ -204,6 +148,46 @@ fn Release.reporting(self, delays: [Int]) -> Reporting {
 fn Release.outcome(self) -> Outcome {
   follow(@plan(), @affected(), @reporting([@delays[0], @delays[1]]))
 }
+
+test "the exact figures match a model that plays out every history" (release: Release) {
+  set_time_limit(120s)
+  plan = release.tiny_plan()
+  waves = plan.waves.map(wave => ModelWave {
+    day: wave.day,
+    builds: wave.builds.keys().map(name => Int(name[0] - 'a')),
+    cars: wave.cars,
+  })
+
+  builds = List.filled_by(3, at => {
+    odds = if release.is_affected[at] { release.fault_odds } else { release.false_odds }
+    ModelBuild {
+      cars: plan.fleet.builds[at].cars,
+      is_affected: release.is_affected[at],
+      reports: Fraction.of(odds.in_12, 12),
+      keeps_quiet: Fraction.of(12 - odds.in_12, 12),
+    }
+  })
+
+  delays: List<(Int, Fraction)> = [
+    (release.delays[0] % 4, Fraction.of(2, 5)),
+    (release.delays[1] % 4, Fraction.of(3, 5)),
+  ]
+
+  expected = Model { builds, waves, delays, halt_at: release.extra_reports + 1 }.play()
+  outcome = follow(plan, release.affected(), Reporting {
+    fault_chance: Fraction.of(release.fault_odds.in_12, 12).reduced(),
+    false_chance: Fraction.of(release.false_odds.in_12, 12).reduced(),
+    delays: Delays(delays.map(((days, share)) => DelayShare { days, share })),
+  })
+
+  for at, halt in expected.halts { expect outcome.endings.halt_before(at).reduced() == halt }
+  expect outcome.endings.finish().reduced() == expected.finishes
+  expect outcome.endings.any_halt().add(expected.finishes).is_one()
+  expect outcome.affected_reached.reduced() == expected.affected_reached
+}
+
+// The tests below need no model, so they can try larger waves. They're about harm that must never
+// happen, however the figures are worked out.
 
 test "a report that's too late for a wave might as well never come" (release: Release) {
   plan = release.plan()
