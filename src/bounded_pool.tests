@@ -1,5 +1,6 @@
 import ./fraction { nat }
 import ./pool { Pool }
+import ./samples { odds_of }
 
 type UpTo4 = Int where 0 <= it <= 4
 
@@ -7,8 +8,6 @@ type UpTo4 = Int where 0 <= it <= 4
 data Step { cars: u8, affected_quarters: UpTo4, unaffected_quarters: UpTo4 }
 
 data Trial { affected: u8, unaffected: u8, steps: [Step; 2] }
-
-fn odds_in(quarters: UpTo4) -> Odds { Odds { heard: nat(quarters), silent: nat(4 - quarters) } }
 
 // Makes the trial's draws from an exact pool and from a bounded one.
 fn Trial.run(self, halt_at: Positive) -> (Pool, BoundedPool) {
@@ -19,8 +18,8 @@ fn Trial.run(self, halt_at: Positive) -> (Pool, BoundedPool) {
     cars = Int(step.cars) % (left + 1)
     if cars == 0 { continue }
     odds = WaveOdds {
-      affected: odds_in(step.affected_quarters),
-      unaffected: odds_in(step.unaffected_quarters),
+      affected: odds_of(step.affected_quarters, out_of: 4),
+      unaffected: odds_of(step.unaffected_quarters, out_of: 4),
     }
 
     exact.draw(cars, odds)
@@ -60,7 +59,11 @@ test "so do rows that go in several bands" {
   // The second draw takes at least three cars of each kind, so a band has four of the 11 rows.
   var exact = Pool(12, 60, 30), bounded = BoundedPool(12, 60, 30)
   for (cars, quarters) in [(10, 1), (33, 2)] {
-    odds = WaveOdds { affected: odds_in(quarters), unaffected: odds_in(quarters - 1) }
+    odds = WaveOdds {
+      affected: odds_of(quarters, out_of: 4),
+      unaffected: odds_of(quarters - 1, out_of: 4),
+    }
+
     exact.draw(cars, odds)
     bounded.draw(cars, odds)
   }

@@ -2,7 +2,7 @@ import big
 import random
 import ./fraction { nat }
 import ./rollout { Outcome, follow }
-import ./samples { Scenario, builds_of, fleet_of, random_scenario, same_day_reports }
+import ./samples { Scenario, after_days, builds_of, fleet_of, random_scenario }
 
 fn check_holds(low: i128, exact: Fraction, high: i128) {
   expect in_weights(low).compare(exact) <= 0 and exact.compare(in_weights(high)) <= 0
@@ -74,7 +74,7 @@ test "the bounds hold on both sides of where a forecast is beyond doubt" {
   var plan = Plan("two waves", halt_at, fleet_of([400, 400]))
   plan.add_wave(0, builds_of("ab"), :exactly(300))
   plan.add_wave(1, builds_of("ab"), :rest)
-  (affected, reporting) = (builds_of("a"), same_day_reports(Fraction.of(percent, 100)))
+  (affected, reporting) = (builds_of("a"), after_days(0, Fraction.of(percent, 100)))
   expected = forecast(plan, 1, [Fraction.of(1, 2)], reporting)
   expect (by_forecast(expected, around(Fraction.of(1, 2))) is not none) == is_sure
   check_all_hold(plan, follow(plan, affected, reporting), bounds_of(plan, affected, reporting))

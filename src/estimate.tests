@@ -3,7 +3,7 @@ import ./bounds { Bounds, WaveChances }
 import ./figures { average_cars, percent }
 import ./possible { Possible }
 import ./reporting { DelayShare, Delays }
-import ./samples { Scenario, builds_of, fleet_of, random_scenario, same_day_reports }
+import ./samples { Scenario, after_days, builds_of, fleet_of, random_scenario }
 
 // A figure may print as anything within a hundredth of a last digit of it would, but has to be none
 // or certain just if the exact one is.
@@ -36,7 +36,7 @@ fn daily(fleet: [Int], sizes: [Int], fault_chance: Fraction) -> Scenario {
     plan.add_wave(day, builds_of("ab"), :exactly(cars)) catch _ { panic("there are enough cars") }
   }
 
-  Scenario { plan, affected: builds_of("a"), reporting: same_day_reports(fault_chance) }
+  Scenario { plan, affected: builds_of("a"), reporting: after_days(0, fault_chance) }
 }
 
 fn printed(scenario: Scenario) -> Text {

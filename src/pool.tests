@@ -1,11 +1,8 @@
-import ./reporting { Odds }
+import ./samples { odds_of }
 
 // Every affected car is heard from, and no other is.
 fn sure_reports() -> WaveOdds {
-  WaveOdds {
-    affected: Odds { heard: nat(1), silent: nat(0) },
-    unaffected: Odds { heard: nat(0), silent: nat(1) },
-  }
+  WaveOdds { affected: odds_of(1, out_of: 1), unaffected: odds_of(0, out_of: 1) }
 }
 
 test "draws are without replacement" {
@@ -33,11 +30,7 @@ test "a joined pool remembers what was drawn from its parts" {
 type Few = Int where 0 <= it <= 6
 
 test "with no halt in reach, the weights total the whole" (affected: Few, others: Few, drawn: Few) {
-  odds = WaveOdds {
-    affected: Odds { heard: nat(3), silent: nat(4) },
-    unaffected: Odds { heard: nat(1), silent: nat(6) },
-  }
-
+  odds = WaveOdds { affected: odds_of(3, out_of: 7), unaffected: odds_of(1, out_of: 7) }
   var pool = Pool(99, affected + others + drawn, affected)
   if drawn > 0 { pool.draw(drawn, odds) }
   expect pool.summary().reports.total() == pool.summary().whole
@@ -47,8 +40,6 @@ type Tenths = Int where 0 <= it <= 10
 type Dozens = Int where 0 <= it <= 24
 
 data Step { cars: Dozens, affected_heard: Tenths, unaffected_heard: Tenths }
-
-fn in_tenths(heard: Tenths) -> Odds { Odds { heard: nat(heard), silent: nat(10 - heard) } }
 
 test "a last draw gives what drawing car by car does" (
   affected: Dozens,
@@ -61,8 +52,8 @@ test "a last draw gives what drawing car by car does" (
     cars = min(step.cars + 1, pool.cars_left())
     if cars == 0 { break }
     odds = WaveOdds {
-      affected: in_tenths(step.affected_heard),
-      unaffected: in_tenths(step.unaffected_heard),
+      affected: odds_of(step.affected_heard, out_of: 10),
+      unaffected: odds_of(step.unaffected_heard, out_of: 10),
     }
 
     pool.draw(cars, odds)

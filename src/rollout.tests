@@ -2,15 +2,7 @@ import ./fleet { Cars }
 import ./model { Model, ModelBuild, ModelWave }
 import ./plan { WaveSize }
 import ./reporting { DelayShare, Delays }
-import ./samples { builds_of, fleet_of }
-
-fn after_days(days: Int, fault_chance: Fraction, false_chance: Fraction) -> Reporting {
-  Reporting {
-    fault_chance,
-    false_chance,
-    delays: Delays([DelayShare { days, share: Fraction.of(1) }]),
-  }
-}
+import ./samples { after_days, builds_of, fleet_of }
 
 // Writes the chance of a halt before each wave, that of finishing, and the affected cars reached.
 fn summary(plan: Plan, affected: Str, reporting: Reporting) -> Text {
@@ -31,13 +23,11 @@ fn small_plan() -> Plan {
 
 test "prompt reports halt the next wave" {
   // 2/5 + 3/5 * 2/4 of the time one car is reached, and otherwise both are.
-  expect summary(small_plan(), "a", after_days(1, Fraction.of(1), Fraction.of(0)))
-    == "0 2/5 3/10 | 3/10 | 13/10"
+  expect summary(small_plan(), "a", after_days(1, Fraction.of(1))) == "0 2/5 3/10 | 3/10 | 13/10"
 }
 
 test "a report that arrives on a wave's day only stops the wave after" {
-  expect summary(small_plan(), "a", after_days(2, Fraction.of(1), Fraction.of(0)))
-    == "0 0 2/5 | 3/5 | 17/10"
+  expect summary(small_plan(), "a", after_days(2, Fraction.of(1))) == "0 0 2/5 | 3/5 | 17/10"
 }
 
 test "reports that arrive after the last wave starts stop nothing" {
@@ -54,7 +44,7 @@ test "a fault in a build that only the last wave reaches is never caught" {
   var plan = Plan("blind", 1, fleet_of([5, 7]))
   plan.add_wave(0, builds_of("a"), :exactly(3))
   plan.add_wave(9, builds_of("ab"), :rest)
-  expect summary(plan, "b", after_days(0, Fraction.of(1), Fraction.of(0))) == "0 0 | 1 | 7"
+  expect summary(plan, "b", after_days(0, Fraction.of(1))) == "0 0 | 1 | 7"
 }
 
 test "a plan that can never halt is quick, and reaches every affected car" {
@@ -71,7 +61,7 @@ test "the largest fleet and the latest day don't overflow" {
   var plan = Plan("huge", 1, fleet_of([most - 1, 1]))
   plan.add_wave(0, builds_of("ab"), :exactly(1))
   plan.add_wave(most, builds_of("ab"), :rest)
-  expect summary(plan, "b", after_days(most - 1, Fraction.of(1), Fraction.of(0)))
+  expect summary(plan, "b", after_days(most - 1, Fraction.of(1)))
     == "0 1/{most} | {most - 1}/{most} | 1"
 }
 

@@ -2,9 +2,9 @@
 
 import random
 import ./fleet { Build, BuildNames, Cars, Fleet }
-import ./fraction { Fraction }
+import ./fraction { Fraction, nat }
 import ./plan { Plan }
-import ./reporting { DelayShare, Delays, Reporting }
+import ./reporting { Days, DelayShare, Delays, Odds, Reporting }
 
 // Returns a fleet whose builds are named a, b, c and so on.
 pub fn fleet_of(counts: [Cars]) -> Fleet {
@@ -21,10 +21,18 @@ pub fn builds_of(letters: Str) -> BuildNames {
   Set.of(letters.char_list().map(letter => "{letter}"))
 }
 
-// Only affected cars report, and with no delay.
-pub fn same_day_reports(fault_chance: Fraction) -> Reporting {
-  delays = Delays([DelayShare { days: 0, share: Fraction.of(1) }]) catch _ { panic("it's all") }
-  Reporting { fault_chance, false_chance: Fraction.of(0), delays }
+// Every report takes this many days to arrive.
+pub fn after_days(
+  days: Days,
+  fault_chance: Fraction,
+  false_chance: Fraction = Fraction.of(0),
+) -> Reporting {
+  delays = Delays([DelayShare { days, share: Fraction.of(1) }]) catch _ { panic("it's all") }
+  Reporting { fault_chance, false_chance, delays }
+}
+
+pub fn odds_of(heard: Int, out_of: Int) -> Odds {
+  Odds { heard: nat(heard), silent: nat(out_of - heard) }
 }
 
 pub data Scenario { plan: Plan, affected: BuildNames, reporting: Reporting }
