@@ -55,7 +55,7 @@ test "draws and joins stay just below the exact chances" (trials: [Trial; 2], ex
   check_just_below(exact.joined(other_exact), bounded.joined(other_bounded), halt_at)
 }
 
-test "so do rows that go in several bands" {
+test "a draw whose rows go in several bands stays just below the exact chances" {
   // The second draw takes at least three cars of each kind, so a band has four of the 11 rows.
   var exact = Pool(12, 60, 30), bounded = BoundedPool(12, 60, 30)
   for (cars, quarters) in [(10, 1), (33, 2)] {

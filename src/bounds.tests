@@ -16,7 +16,9 @@ test "the bounds hold the exact figures, and are close together" (seed: u32) {
 }
 
 // Studies this small never go by senders of their own accord.
-test "so do the bounds that come from senders" (seed: u32) {
+test "the bounds that come from senders hold the exact figures, and are close together" (
+  seed: u32,
+) {
   var rng = random.new(seed)
   Scenario { plan, affected, reporting } = random_scenario(edit rng, each(2, 8), each(2, 7))
   rollout = BoundedRollout(plan, affected, reporting)

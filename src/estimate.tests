@@ -108,7 +108,7 @@ test "up to 100 million cars, the bounds are close enough to settle any average"
   check_settles_any_average(very_large(edit rng))
 }
 
-test "so they are if the first two waves draw only from some builds" {
+test "the bounds settle these averages for 100 million cars, with first waves from some builds" {
   set_time_limit(120s)
 
   // If no report takes under 8 days, the third wave isn't heard from, however likely it is to

@@ -7,7 +7,7 @@ test "reads decimals, percentages and ratios exactly" {
   expect parsed("0.1000000000000000000001") == "1000000000000000000001/10000000000000000000000"
 }
 
-test "refuses anything else" {
+test "refuses text that isn't a plain decimal, percentage or ratio" {
   expect parsed(each("", "%", ".", ".5", "5.", "1.2.3", "-1", "+1", " 1", "1e-3", "é")) is none
   expect parsed(each("1/0", "1/", "/2", "1/2/3", "0.5/2", "1/2%", "5%%")) is none
 }

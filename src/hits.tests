@@ -34,7 +34,7 @@ test "no count is above its exact chance, and little is lost" (
   check_against_textbook(waiting, affected, Int(drawn) % (waiting + 1))
 }
 
-test "the same holds in the largest fleet" {
+test "in the largest fleet, no count of a draw is above its exact chance, and little is lost" {
   most = Int.max_value()
   check_against_textbook(most, each(0, 1, most / 3, most - 1, most), each(1, 120))
 }
@@ -65,7 +65,7 @@ test "many cars' reports are never above their exact chances, and little is lost
   expect certain - spread.total() < 10_000
 }
 
-test "no more is lost from a great many cars, whether few report or few don't" {
+test "little is lost from a great many cars' reports, whether few report or few don't" {
   cars = each(100_000_000, Int.max_value() - 1)
   (few, most) = (nat(100), nat(cars - 100))
   spread =

@@ -195,7 +195,7 @@ test "no invisible character makes a name different, or keeps it from being blan
   }
 }
 
-test "nor does any kind of space" {
+test "no kind of space makes a name different, or keeps it from being blank" {
   (pair, spaces) = (each(pairs_of_names), letters_in(space_ranges))
   for space in spaces {
     for other in spaces {

@@ -46,7 +46,8 @@ test "a plan that stops short doesn't win because the fuller ones are ruled out"
   })
 }
 
-test "nor does one that's within the limit, and only one car short" with scenarios {
+test "a plan that's one car short of a ruled-out one isn't recommended, even within the limit"
+    with scenarios {
   with_tool(() => {
     study = Draft {
       fleet: [("old", 20)],
