@@ -4,9 +4,10 @@ import parallel
 import ./estimate { estimate }
 import ./fleet { BuildNames, Cars }
 import ./fraction { Fraction }
+import ./outcome { Outcome }
 import ./plan { Plan }
 import ./reporting { Reporting }
-import ./rollout { Outcome, follow }
+import ./rollout { follow }
 import ./study { Study }
 
 // How the figures are worked out. Those that come from bounds are compared as printed.

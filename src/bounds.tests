@@ -1,7 +1,8 @@
 import big
 import random
 import ./fraction { nat }
-import ./rollout { Outcome, follow }
+import ./outcome { Outcome }
+import ./rollout { follow }
 import ./samples { Scenario, after_days, builds_of, fleet_of, random_scenario }
 
 fn check_holds(low: i128, exact: Fraction, high: i128) {

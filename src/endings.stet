@@ -26,10 +26,10 @@ spec fn follow_from(starts: [Fraction], halts: [Nat], finishes: Nat, whole: Nat)
 
 // The chance that the first `waves` waves all start.
 pub spec fn chance_after(starts: [Fraction], waves: Int) -> Fraction {
-  if 0 < waves <= starts.size { starts[waves - 1] } else { certain }
+  if 0 < waves <= starts.size { starts[waves - 1] } else { one }
 }
 
-const certain = Fraction.of(1)
+const one = Fraction.of(1)
 
 // `before` minus `after` is exactly `weight / whole`.
 spec fn is_drop(before: Fraction, after: Fraction, weight: Int, whole: Int) -> Bool {

@@ -10,9 +10,10 @@ import ./figures {
 }
 import ./fleet { BuildNames }
 import ./fraction { Fraction, nat }
+import ./outcome { Outcome }
 import ./plan { Plan }
 import ./reporting { Reporting }
-import ./rollout { Outcome, follow }
+import ./rollout { follow }
 import ./spread { Weight, certain }
 
 // Returns an outcome that prints as `follow`'s does, unless an exact figure is within a hundredth

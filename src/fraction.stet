@@ -89,7 +89,7 @@ pub proof fn ratios_compare(
   claim left.is_at_most(right) == (left_above <= right_above)
 }
 
-pub proof fn bounds_add_up(
+pub proof fn sum_is_within(
   left: Fraction,
   left_most: Int,
   right: Fraction,

@@ -154,16 +154,16 @@ fn Draws.from_scratch(self, affected: Cars) -> Tally {
   unaffected = @pool_size - affected
   one_of_each = @affected_car.mul(@unaffected_car)
   proof times_linear(@affected_car, @unaffected_car)
-  var previous = Tally.no_reports(@halt_at), current = @mixture(affected, unaffected)
+  var previous = Tally.no_reports(@halt_at), current = @weighted_sum(affected, unaffected)
   for drawn in 1..@draw.cars {
     invariant @is_q(previous, affected, drawn - 1) and @is_q(current, affected, drawn)
 
-    mixture = @mixture(affected - drawn, unaffected - drawn)
+    linear = @weighted_sum(affected - drawn, unaffected - drawn)
     pairs = one_of_each.scaled(drawn).scaled(@pool_size - drawn + 1)
-    var next = mixture.mul(current)
+    var next = linear.mul(current)
     next.add_product(pairs, previous)
     prove @is_q(next, affected, drawn + 1) by {
-      @gives_next_q(affected, drawn, mixture, current, pairs, previous, next)
+      @gives_next_q(affected, drawn, linear, current, pairs, previous, next)
     }
 
     previous = replace(edit current, next)
@@ -183,10 +183,10 @@ fn Draws.fold_next_term(self, edit terms: Map<Int, Tally>, affected: Cars) {
 
   unaffected = @pool_size - affected
   top = terms.swap_remove(affected + 1) else panic("terms are folded from the highest down")
-  divisor = @mixture(0, unaffected)
+  divisor = @weighted_sum(0, unaffected)
   quotient = top.divided_by(divisor)
-  same = @mixture(@draw.cars - affected, unaffected - @draw.cars)
-  lower = @mixture(affected, 0)
+  same = @weighted_sum(@draw.cars - affected, unaffected - @draw.cars)
+  lower = @weighted_sum(affected, 0)
   prove every reports in 0..@halt_at {
     @draw.term(top, affected + 1, @pool_size, reports)
       == @term_times(quotient, same, affected, reports)
@@ -223,10 +223,11 @@ fn Draws.add_term(self, edit terms: Map<Int, Tally>, affected: Int, tally: Tally
   }
 }
 
-fn Draws.mixture(self, affected: Int, unaffected: Int) -> Tally {
-  claim @is_mixture(result, affected, unaffected)
+// Returns `affected` times a, plus `unaffected` times u.
+fn Draws.weighted_sum(self, affected: Int, unaffected: Int) -> Tally {
+  claim @is_weighted_sum(result, affected, unaffected)
 
-  var mixture = @affected_car.scaled(affected)
-  mixture.add(@unaffected_car.scaled(unaffected))
-  mixture
+  var sum = @affected_car.scaled(affected)
+  sum.add(@unaffected_car.scaled(unaffected))
+  sum
 }

@@ -6,14 +6,12 @@
 
 import ./endings { Endings }
 import ./fleet { BuildNames }
-import ./fraction { Fraction, bounds_add_up, nat }
+import ./fraction { Fraction, nat, sum_is_within }
+import ./outcome { Outcome }
 import ./plan { Plan, Positive, Wave }
 import ./pool { Pool }
 import ./reporting { Reporting, WaveOdds }
 import ./tally { Tally }
-
-// `affected_reached` is the expected number of affected cars that get the update.
-pub data Outcome { endings: Endings, affected_reached: Fraction }
 
 pub fn follow(plan: Plan, affected: BuildNames, reporting: Reporting) -> Outcome {
   // The endings come from each wave's own chance of starting.
@@ -41,7 +39,7 @@ pub fn follow(plan: Plan, affected: BuildNames, reporting: Reporting) -> Outcome
     prospect = prospect_of(plan, at, affected, reporting)
     spec before = affected_reached
     affected_reached = affected_reached.add(prospect.affected_reached)
-    proof bounds_add_up(
+    proof sum_is_within(
       before,
       plan.waves[..at].sum(wave => wave.cars),
       prospect.affected_reached,

@@ -1,6 +1,6 @@
 import ./assessment { made_up }
 import ./endings { Endings }
-import ./rollout { Outcome }
+import ./outcome { Outcome }
 
 fn mildest(assessments: [Assessment], limit: Chance?) -> Size? {
   verdict_on(assessments, limit).recommended

@@ -149,7 +149,7 @@ spec fn Draws.is_q(self, tally: Tally, affected: Int, cars: Int) -> Bool {
 }
 
 // `tally` is `affected` times a, plus `unaffected` times u.
-spec fn Draws.is_mixture(self, tally: Tally, affected: Int, unaffected: Int) -> Bool {
+spec fn Draws.is_weighted_sum(self, tally: Tally, affected: Int, unaffected: Int) -> Bool {
   tally.halt_at == @halt_at
     and tally.has_at_most(1)
     and tally.weight(0)
@@ -171,14 +171,14 @@ proof fn Draws.gives_next_q(
   self,
   bad: Int,
   n: Int,
-  mixture: Tally,
+  linear: Tally,
   current: Tally,
   pairs: Tally,
   previous: Tally,
   next: Tally,
 ) {
   require n > 0, @is_q(current, bad, n), @is_q(previous, bad, n - 1)
-  require @is_mixture(mixture, bad - n, @pool_size - bad - n)
+  require @is_weighted_sum(linear, bad - n, @pool_size - bad - n)
   require pairs.halt_at == next.halt_at == @halt_at
   require every r in 0..@halt_at {
     pairs.weight(r)
@@ -188,18 +188,18 @@ proof fn Draws.gives_next_q(
 
   require every r in 0..@halt_at {
     next.weight(r)
-      == mixture.times(theirs => current.weight(theirs), r)
+      == linear.times(theirs => current.weight(theirs), r)
         + pairs.times(theirs => previous.weight(theirs), r)
   }
 
   claim @is_q(next, bad, n + 1)
 
-  short_times(mixture, current)
+  short_times(linear, current)
   spec odds = @draw.odds
   spec good = @pool_size - bad
   prove every r in 0..@halt_at { next.weight(r) == car_by_car(odds, bad, good, n + 1, r) } by {
     next_car(odds, bad, good, n, r)
-    prove mixture.times(theirs => current.weight(theirs), r)
+    prove linear.times(theirs => current.weight(theirs), r)
       == (bad - n) * with_car(odds.affected, odds, bad, good, n, r)
         + (good - n) * with_car(odds.unaffected, odds, bad, good, n, r)
     @pairs_times_q(pairs, previous, n * (@pool_size - n + 1), bad, n - 1, r)
@@ -289,8 +289,8 @@ proof fn Draws.fold_keeps_term(
   spec good = @pool_size - bad
 
   require top.halt_at == quotient.halt_at == @halt_at, 0 <= r < @halt_at
-  require @is_mixture(divisor, 0, good), @is_mixture(lower, bad, 0)
-  require @is_mixture(same, @draw.cars - bad, good - @draw.cars)
+  require @is_weighted_sum(divisor, 0, good), @is_weighted_sum(lower, bad, 0)
+  require @is_weighted_sum(same, @draw.cars - bad, good - @draw.cars)
   require every own in 0..@halt_at {
     top.weight(own) == divisor.times_linear(quotient.weight(own), quotient.weight(own - 1))
   }
@@ -299,15 +299,23 @@ proof fn Draws.fold_keeps_term(
     == @term_times(quotient, same, bad, r) + @term_times(quotient, lower, bad - 1, r)
 
   @product_term(top, top.emptied(), quotient, divisor, bad + 1, r)
-  @mixed_term(quotient, divisor, 0, good, bad + 1, r)
-  @mixed_term(quotient, same, @draw.cars - bad, good - @draw.cars, bad, r)
-  @mixed_term(quotient, lower, bad, 0, bad - 1, r)
+  @weighted_sum_term(quotient, divisor, 0, good, bad + 1, r)
+  @weighted_sum_term(quotient, same, @draw.cars - bad, good - @draw.cars, bad, r)
+  @weighted_sum_term(quotient, lower, bad, 0, bad - 1, r)
   next_affected_term(@draw, quotient, @pool_size, bad, @halt_at, r)
 }
 
-proof fn Draws.mixed_term(self, tally: Tally, mixture: Tally, a: Int, u: Int, bad: Int, r: Int) {
-  require @is_mixture(mixture, a, u), tally.halt_at == @halt_at, 0 <= r < @halt_at
-  claim @term_times(tally, mixture, bad, r)
+proof fn Draws.weighted_sum_term(
+  self,
+  tally: Tally,
+  linear: Tally,
+  a: Int,
+  u: Int,
+  bad: Int,
+  r: Int,
+) {
+  require @is_weighted_sum(linear, a, u), tally.halt_at == @halt_at, 0 <= r < @halt_at
+  claim @term_times(tally, linear, bad, r)
     == a * @draw.terms_with(@draw.odds.affected, tally, bad, @pool_size, @halt_at, r)
       + u * @draw.terms_with(@draw.odds.unaffected, tally, bad, @pool_size, @halt_at, r)
 }
