@@ -7,10 +7,10 @@
 // its `odds.unaffected`.
 
 import parallel
+import ./draw { Draw }
 import ./fleet { Cars }
 import ./fraction { Fraction }
 import ./hits { heard_from, hits }
-import ./last_draw { Draw }
 import ./plan { Positive }
 import ./reporting { Odds, WaveOdds }
 import ./spread { Part, Spread, Weight, certain, mixture, one_of, weight_of }

@@ -10,13 +10,12 @@
 
 part proofs/last_draw, proofs/draw_bounds
 
+import ./draw { Draw }
 import ./fleet { Cars }
 import ./fraction { nat }
 import ./plan { Positive }
 import ./reporting { Odds, WaveOdds }
 import ./tally { Tally, distributes, product_is_bounded, short_times, sum_below, times_linear }
-
-pub data Draw { cars: Positive, odds: WaveOdds }
 
 // The weight of `reports` in Q, straight from its meaning: the first car that's drawn is any one of
 // the affected or unaffected cars, and the others are drawn from what it leaves.
@@ -42,22 +41,31 @@ pub spec fn car_by_car(
 }
 
 // The weight of `reports` in `tally` times Q(affected, cars).
-pub spec fn Draw.term(self, tally: Tally, affected: Int, pool_size: Int, reports: Int) -> Int {
+pub spec fn term_weight(
+  draw: Draw,
+  tally: Tally,
+  affected: Int,
+  pool_size: Int,
+  reports: Int,
+) -> Int {
   opaque
 
   claim if reports < 0 { result == 0 }
   claim if every own in 0..tally.halt_at { tally.weight(own) == 0 } { result == 0 }
 
-  tally.times(drawn => car_by_car(@odds, affected, pool_size - affected, @cars, drawn), reports)
+  tally.times(
+    drawn => car_by_car(draw.odds, affected, pool_size - affected, draw.cars, drawn),
+    reports,
+  )
 }
 
-pub spec fn Draw.sum_of(self, terms: Map<Int, Tally>, pool_size: Int, reports: Int) -> Int {
-  terms.entry_list().sum(entry => @term(entry.value, entry.key, pool_size, reports))
+pub spec fn sum_of_terms(draw: Draw, terms: Map<Int, Tally>, pool_size: Int, reports: Int) -> Int {
+  terms.entry_list().sum(entry => term_weight(draw, entry.value, entry.key, pool_size, reports))
 }
 
 // Returns the sum over A of before[A] * Q(A, cars), for a pool of `pool_size` cars.
-pub fn Draw.tally_after(
-  self,
+pub fn tally_after(
+  draw: Draw,
   before: Map<Int, Tally>,
   pool_size: Cars,
   halt_at: Positive,
@@ -67,19 +75,19 @@ pub fn Draw.tally_after(
 
   // The shortcuts give exactly what drawing car by car does.
   claim every reports in 0..halt_at {
-    result.weight(reports) == @sum_of(before, pool_size, reports)
+    result.weight(reports) == sum_of_terms(draw, before, pool_size, reports)
   }
 
   draws = Draws {
     halt_at,
     pool_size,
-    draw: self,
-    affected_car: Tally.one_car(halt_at, @odds.affected),
-    unaffected_car: Tally.one_car(halt_at, @odds.unaffected),
+    draw,
+    affected_car: Tally.one_car(halt_at, draw.odds.affected),
+    unaffected_car: Tally.one_car(halt_at, draw.odds.unaffected),
   }
 
   // Folding divides by `u`, which it can't if every unaffected car is heard from.
-  silent = @odds.unaffected.silent
+  silent = draw.odds.unaffected.silent
   if before.size <= 2 or silent.is_zero() { return draws.sum_from_scratch(before) }
 
   // Fold the terms into the lowest two, so that only those need the huge numbers in a Q. Scaling
@@ -95,10 +103,10 @@ pub fn Draw.tally_after(
   for affected, tally in before {
     invariant every _, term in terms { term.halt_at == halt_at }
     invariant every reports in 0..halt_at {
-      @sum_of(terms, pool_size, reports)
+      sum_of_terms(draw, terms, pool_size, reports)
         == scale.value() * (
-          @sum_of(before, pool_size, reports)
-            - _rest.entry_list().sum(entry => @term(entry.value, entry.key, pool_size, reports))
+          sum_of_terms(draw, before, pool_size, reports) - _rest.entry_list()
+            .sum(entry => term_weight(draw, entry.value, entry.key, pool_size, reports))
         )
     }
 
@@ -107,7 +115,8 @@ pub fn Draw.tally_after(
 
   for affected in reverse lowest + 1..highest {
     invariant every reports in 0..halt_at {
-      @sum_of(terms, pool_size, reports) == scale.value() * @sum_of(before, pool_size, reports)
+      sum_of_terms(draw, terms, pool_size, reports)
+        == scale.value() * sum_of_terms(draw, before, pool_size, reports)
     }
 
     draws.fold_next_term(edit terms, affected)
@@ -130,7 +139,7 @@ fn Draws.sum_from_scratch(self, terms: Map<Int, Tally>) -> Tally {
   proved require every _, tally in terms { tally.halt_at == @halt_at }
   claim result.halt_at == @halt_at
   claim every reports in 0..@halt_at {
-    result.weight(reports) == @draw.sum_of(terms, @pool_size, reports)
+    result.weight(reports) == sum_of_terms(@draw, terms, @pool_size, reports)
   }
 
   var total = Tally.zero(@halt_at)
@@ -138,7 +147,7 @@ fn Draws.sum_from_scratch(self, terms: Map<Int, Tally>) -> Tally {
     drawn = @from_scratch(affected)
     prove every reports in 0..@halt_at {
       tally.times(theirs => drawn.weight(theirs), reports)
-        == @draw.term(tally, affected, @pool_size, reports)
+        == term_weight(@draw, tally, affected, @pool_size, reports)
     }
 
     total.add_product(tally, drawn)
@@ -178,7 +187,8 @@ fn Draws.fold_next_term(self, edit terms: Map<Int, Tally>, affected: Cars) {
   proved require every _, tally in terms { tally.halt_at == @halt_at }
   claim every _, tally in terms { tally.halt_at == @halt_at }
   claim every reports in 0..@halt_at {
-    @draw.sum_of(terms, @pool_size, reports) == @draw.sum_of(old terms, @pool_size, reports)
+    sum_of_terms(@draw, terms, @pool_size, reports)
+      == sum_of_terms(@draw, old terms, @pool_size, reports)
   }
 
   unaffected = @pool_size - affected
@@ -188,7 +198,7 @@ fn Draws.fold_next_term(self, edit terms: Map<Int, Tally>, affected: Cars) {
   same = @weighted_sum(@draw.cars - affected, unaffected - @draw.cars)
   lower = @weighted_sum(affected, 0)
   prove every reports in 0..@halt_at {
-    @draw.term(top, affected + 1, @pool_size, reports)
+    term_weight(@draw, top, affected + 1, @pool_size, reports)
       == @term_times(quotient, same, affected, reports)
         + @term_times(quotient, lower, affected - 1, reports)
   } by {
@@ -205,8 +215,8 @@ fn Draws.add_term(self, edit terms: Map<Int, Tally>, affected: Int, tally: Tally
   proved require tally.halt_at == linear.halt_at == @halt_at, linear.has_at_most(1)
   claim every _, term in terms { term.halt_at == @halt_at }
   claim every reports in 0..@halt_at {
-    @draw.sum_of(terms, @pool_size, reports)
-      == @draw.sum_of(old terms, @pool_size, reports)
+    sum_of_terms(@draw, terms, @pool_size, reports)
+      == sum_of_terms(@draw, old terms, @pool_size, reports)
         + @term_times(tally, linear, affected, reports)
   }
 
@@ -215,8 +225,8 @@ fn Draws.add_term(self, edit terms: Map<Int, Tally>, affected: Int, tally: Tally
   term.add_product(tally, linear)
   proof times_linear(tally, linear)
   prove every reports in 0..@halt_at {
-    @draw.term(term, affected, @pool_size, reports)
-      == @draw.term(added, affected, @pool_size, reports)
+    term_weight(@draw, term, affected, @pool_size, reports)
+      == term_weight(@draw, added, affected, @pool_size, reports)
         + @term_times(tally, linear, affected, reports)
   } by {
     @product_term(term, added, tally, linear, affected, reports)

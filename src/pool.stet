@@ -4,9 +4,12 @@
 // the cars drawn so far. A weight divided by `whole` is a chance.
 
 import big { Nat }
+import ./draw { Draw }
 import ./fleet { Cars }
 import ./fraction { nat }
-import ./last_draw { Draw, are_proper, total_weight, ways, ways_with_one_more }
+import ./last_draw {
+  are_proper, draw_is_bounded, tally_after, total_weight, ways, ways_from, ways_with_one_more,
+}
 import ./plan { Positive }
 import ./reporting { WaveOdds }
 import ./tally { Tally }
@@ -178,11 +181,11 @@ pub fn Pool.summary(self) -> Summary {
   }
 
   prove if @pending is some(last) {
-    total_weight(others) * last.ways_from(@size - 1) <= @cars_left() * whole.value()
+    total_weight(others) * ways_from(last, @size - 1) <= @cars_left() * whole.value()
   } by {
     if @pending is some(last) {
-      prove total_weight(others) * last.ways_from(@size - 1)
-        <= @whole.value() * @size * last.ways_from(@size - 1)
+      prove total_weight(others) * ways_from(last, @size - 1)
+        <= @whole.value() * @size * ways_from(last, @size - 1)
     }
   }
 
@@ -198,14 +201,14 @@ fn Pool.after_pending(self, by_affected: Map<Int, Tally>, size: Int) -> Tally {
   proved require are_proper(by_affected, size, @halt_at)
   claim result.is_proper()
   claim result.sum()
-    <= total_weight(by_affected) * if @pending is some(last) { last.ways_from(size) } else { 1 }
+    <= total_weight(by_affected) * if @pending is some(last) { ways_from(last, size) } else { 1 }
   claim if @pending is none {
     result.weight(0) == by_affected.entry_list().sum(entry => entry.value.weight(0))
   }
 
   if @pending is some(last) {
-    after = last.tally_after(by_affected, size, @halt_at)
-    proof last.is_bounded(by_affected, size, after)
+    after = tally_after(last, by_affected, size, @halt_at)
+    proof draw_is_bounded(last, by_affected, size, after)
     return after
   }
 

@@ -88,38 +88,54 @@ proof fn no_cars_drawn(odds: WaveOdds, bad: Int, good: Int, n: Int, r: Int) {
   claim q_below(odds, bad, good, n, r) == Int(r > 0)
 }
 
-proof fn Draw.term_is_bounded(self, tally: Tally, bad: Int, size: Int) {
+proof fn term_is_bounded(draw: Draw, tally: Tally, bad: Int, size: Int) {
   require tally.is_proper(), 0 <= bad <= size
-  claim every r in 0..tally.halt_at { @term(tally, bad, size, r) >= 0 }
-  claim sum_below(tally.halt_at, r => @term(tally, bad, size, r)) <= tally.sum() * @ways_from(size)
+  claim every r in 0..tally.halt_at { term_weight(draw, tally, bad, size, r) >= 0 }
+  claim sum_below(tally.halt_at, r => term_weight(draw, tally, bad, size, r))
+    <= tally.sum() * ways_from(draw, size)
 
-  prove every r in 0..tally.halt_at { car_by_car(@odds, bad, size - bad, @cars, r) >= 0 } by {
-    q_is_proper(@odds, bad, size - bad, @cars, r)
+  prove every r in 0..tally.halt_at {
+    car_by_car(draw.odds, bad, size - bad, draw.cars, r) >= 0
+  } by {
+    q_is_proper(draw.odds, bad, size - bad, draw.cars, r)
   }
 
-  product_is_bounded(tally, r => car_by_car(@odds, bad, size - bad, @cars, r), tally.halt_at)
-  q_is_bounded(@odds, bad, size - bad, @cars, tally.halt_at)
-  prove sum_below(tally.halt_at, r => @term(tally, bad, size, r)) == sum_below(
+  product_is_bounded(
+    tally,
+    r => car_by_car(draw.odds, bad, size - bad, draw.cars, r),
     tally.halt_at,
-    r => tally.terms_times(tally.halt_at, k => car_by_car(@odds, bad, size - bad, @cars, k), r),
+  )
+  q_is_bounded(draw.odds, bad, size - bad, draw.cars, tally.halt_at)
+  prove sum_below(tally.halt_at, r => term_weight(draw, tally, bad, size, r)) == sum_below(
+    tally.halt_at,
+    r => tally.terms_times(
+      tally.halt_at,
+      k => car_by_car(draw.odds, bad, size - bad, draw.cars, k),
+      r,
+    ),
   )
 }
 
-pub spec fn Draw.ways_from(self, size: Int) -> Int { ways(@odds.affected.total(), size, @cars) }
+pub spec fn ways_from(draw: Draw, size: Int) -> Int {
+  ways(draw.odds.affected.total(), size, draw.cars)
+}
 
-proof fn Draw.terms_are_bounded(self, terms: [MapEntry<Int, Tally>], size: Int, halt_at: Int) {
+proof fn terms_are_bounded(draw: Draw, terms: [MapEntry<Int, Tally>], size: Int, halt_at: Int) {
   require every term in terms {
     0 <= term.key <= size and term.value.halt_at == halt_at and term.value.is_proper()
   }
 
-  claim every r in 0..halt_at { terms.sum(term => @term(term.value, term.key, size, r)) >= 0 }
-  claim sum_below(halt_at, r => terms.sum(term => @term(term.value, term.key, size, r)))
-    <= terms.sum(term => term.value.sum()) * @ways_from(size)
+  claim every r in 0..halt_at {
+    terms.sum(term => term_weight(draw, term.value, term.key, size, r)) >= 0
+  }
+
+  claim sum_below(halt_at, r => terms.sum(term => term_weight(draw, term.value, term.key, size, r)))
+    <= terms.sum(term => term.value.sum()) * ways_from(draw, size)
 
   if terms.last() is some(last) {
     earlier = terms[..terms.size - 1]
-    @terms_are_bounded(earlier, size, halt_at)
-    @term_is_bounded(last.value, last.key, size)
+    terms_are_bounded(draw, earlier, size, halt_at)
+    term_is_bounded(draw, last.value, last.key, size)
   }
 }
 
@@ -134,14 +150,14 @@ pub spec fn total_weight(by_affected: Map<Int, Tally>) -> Int {
   by_affected.entry_list().sum(term => term.value.sum())
 }
 
-pub proof fn Draw.is_bounded(self, before: Map<Int, Tally>, size: Int, after: Tally) {
+pub proof fn draw_is_bounded(draw: Draw, before: Map<Int, Tally>, size: Int, after: Tally) {
   require are_proper(before, size, after.halt_at)
-  require every r in 0..after.halt_at { after.weight(r) == @sum_of(before, size, r) }
-  claim after.is_proper() and after.sum() <= total_weight(before) * @ways_from(size)
+  require every r in 0..after.halt_at { after.weight(r) == sum_of_terms(draw, before, size, r) }
+  claim after.is_proper() and after.sum() <= total_weight(before) * ways_from(draw, size)
 
-  @terms_are_bounded(before.entry_list(), size, after.halt_at)
+  terms_are_bounded(draw, before.entry_list(), size, after.halt_at)
   prove after.sum() == sum_below(
     after.halt_at,
-    r => before.entry_list().sum(term => @term(term.value, term.key, size, r)),
+    r => before.entry_list().sum(term => term_weight(draw, term.value, term.key, size, r)),
   )
 }

@@ -161,8 +161,8 @@ spec fn Draws.is_weighted_sum(self, tally: Tally, affected: Int, unaffected: Int
 // The weight of `reports` in `linear` times the term that `tally` would make.
 spec fn Draws.term_times(self, tally: Tally, linear: Tally, affected: Int, reports: Int) -> Int {
   linear.times_linear(
-    @draw.term(tally, affected, @pool_size, reports),
-    @draw.term(tally, affected, @pool_size, reports - 1),
+    term_weight(@draw, tally, affected, @pool_size, reports),
+    term_weight(@draw, tally, affected, @pool_size, reports - 1),
   )
 }
 
@@ -222,8 +222,8 @@ proof fn Draws.product_term(
       == added.weight(own) + linear.times_linear(base.weight(own), base.weight(own - 1))
   }
 
-  claim @draw.term(total, bad, @pool_size, r)
-    == @draw.term(added, bad, @pool_size, r) + @term_times(base, linear, bad, r)
+  claim term_weight(@draw, total, bad, @pool_size, r)
+    == term_weight(@draw, added, bad, @pool_size, r) + @term_times(base, linear, bad, r)
 
   distributes(
     total,
@@ -236,8 +236,8 @@ proof fn Draws.product_term(
   )
 }
 
-spec fn Draw.terms_with(
-  self,
+spec fn terms_with(
+  draw: Draw,
   car: Odds,
   tally: Tally,
   bad: Int,
@@ -246,8 +246,16 @@ spec fn Draw.terms_with(
   r: Int,
 ) -> Int {
   car.weigh(
-    tally.terms_times(terms, drawn => car_by_car(@odds, bad, pool_size - bad, @cars, drawn), r),
-    tally.terms_times(terms, drawn => car_by_car(@odds, bad, pool_size - bad, @cars, drawn), r - 1),
+    tally.terms_times(
+      terms,
+      drawn => car_by_car(draw.odds, bad, pool_size - bad, draw.cars, drawn),
+      r,
+    ),
+    tally.terms_times(
+      terms,
+      drawn => car_by_car(draw.odds, bad, pool_size - bad, draw.cars, drawn),
+      r - 1,
+    ),
   )
 }
 
@@ -264,10 +272,10 @@ proof fn next_affected_term(
   decreases terms
 
   spec good = pool_size - bad
-  claim good * draw.terms_with(draw.odds.unaffected, tally, bad + 1, pool_size, terms, r)
-    == (draw.cars - bad) * draw.terms_with(draw.odds.affected, tally, bad, pool_size, terms, r)
-      + (good - draw.cars) * draw.terms_with(draw.odds.unaffected, tally, bad, pool_size, terms, r)
-      + bad * draw.terms_with(draw.odds.affected, tally, bad - 1, pool_size, terms, r)
+  claim good * terms_with(draw, draw.odds.unaffected, tally, bad + 1, pool_size, terms, r)
+    == (draw.cars - bad) * terms_with(draw, draw.odds.affected, tally, bad, pool_size, terms, r)
+      + (good - draw.cars) * terms_with(draw, draw.odds.unaffected, tally, bad, pool_size, terms, r)
+      + bad * terms_with(draw, draw.odds.affected, tally, bad - 1, pool_size, terms, r)
 
   if terms > 0 {
     next_affected_term(draw, tally, pool_size, bad, terms - 1, r)
@@ -295,7 +303,7 @@ proof fn Draws.fold_keeps_term(
     top.weight(own) == divisor.times_linear(quotient.weight(own), quotient.weight(own - 1))
   }
 
-  claim @draw.term(top, bad + 1, @pool_size, r)
+  claim term_weight(@draw, top, bad + 1, @pool_size, r)
     == @term_times(quotient, same, bad, r) + @term_times(quotient, lower, bad - 1, r)
 
   @product_term(top, top.emptied(), quotient, divisor, bad + 1, r)
@@ -316,8 +324,8 @@ proof fn Draws.weighted_sum_term(
 ) {
   require @is_weighted_sum(linear, a, u), tally.halt_at == @halt_at, 0 <= r < @halt_at
   claim @term_times(tally, linear, bad, r)
-    == a * @draw.terms_with(@draw.odds.affected, tally, bad, @pool_size, @halt_at, r)
-      + u * @draw.terms_with(@draw.odds.unaffected, tally, bad, @pool_size, @halt_at, r)
+    == a * terms_with(@draw, @draw.odds.affected, tally, bad, @pool_size, @halt_at, r)
+      + u * terms_with(@draw, @draw.odds.unaffected, tally, bad, @pool_size, @halt_at, r)
 }
 
 proof fn Draws.pairs_times_q(self, pairs: Tally, q: Tally, factor: Int, bad: Int, n: Int, r: Int) {
