@@ -162,8 +162,9 @@ proof fn sure_average_prints_closely(average: Fraction, exact: Fraction, low: In
   if 10_000 * (high - low) <= certain {
     close_figures_print_closely(average, exact, 100, low, high, certain)
   } else {
-    // The exact average is between two that round alike, so it rounds the same way.
     rounds_between(exact, 100, low, high, certain)
+
+    // The exact average is between two that round alike, so it rounds the same way.
     prove nearest(exact, 100) == nearest(average, 100)
   }
 }
