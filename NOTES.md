@@ -24,27 +24,13 @@
 
 ## Other rules that a user would notice
 README.md and SPEC.md give the rest.
-- A study always gives the same report, and `--large` answers every study that's answered without it.
-- With `--large` on four cores, these times are promised:
-  - Waves of 1%, 5%, 25% and the rest, two plans, three faults and a threshold of up to 1,000 take
-    at most 10 s for 100,000 cars and a minute for a million, even if the first two waves draw only
-    from some builds.
-  - With those waves from the whole fleet, a threshold of 100 and up to 100 million cars, a small
-    change in a chance never turns seconds into minutes, whichever builds a fault affects.
-  - Take a million cars, waves of 5,000 and 25,000 in each of two regions, then 250,000 and the
-    rest, and a threshold of about 1,000. Whatever the delays, one plan and one fault take at most
-    10 s, and two plans and three faults a minute, if the reports expected before each wave are
-    under half the threshold or over one and a half times it.
-- The early waves are those on the plan's first day. Any chance of being drawn counts as reach.
-- A needless halt is a halt when the update has no fault.
-- A plan's worst case is the fault that reaches the most affected cars on average. If faults tie for
-  that, the first listed is named.
+- A study always gives the same report. `--large` answers every study that's answered without it.
+- If faults tie for a plan's worst case, the first listed is named.
 - False reports count toward a halt, and have the same delays as true ones.
 - Waves have to be in order of their days, and may share a day. They don't have to grow.
 - A wave that asks for more cars than are waiting is refused, and so is a "rest" with none waiting.
-- A plan may leave cars out, and the report says how many it never updates. If it's passed over, it
-  keeps its section and its row under "Worst cases", and the exit code is still 0. If it's ruled out
-  as well, it gets both lines in the verdict.
+- A plan may leave cars out, and the report says how many it never updates.
+- A plan that's both passed over and ruled out gets both lines in the verdict.
 - A build with no cars is allowed, and is named as one that no wave can reach.
 - Chances are rounded to the nearest 0.001%, so they may not add up to 100%. Averages are rounded to
   the nearest 0.01, even when that equals all the affected cars, so 1.999 of 2 is shown as 2.00.

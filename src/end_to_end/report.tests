@@ -62,6 +62,8 @@ const small_report = `
   Mildest worst case: plan "new first"
   `
 
+const readme: Str = embed "../../README.md"
+const first_study: Str = embed "../../examples/charging-fault.json"
 const two_trials: Str = embed "cases/two-trials.json"
 const two_trials_report: Str = embed "cases/two-trials.txt"
 const tied_faults: Str = embed "cases/tied-faults.json"
@@ -116,5 +118,12 @@ test "an average may round up to all the affected cars, and the first of tied fa
     with scenarios {
   with_tool(() => {
     expect report_on(tied_faults, "--exact") == tied_faults_report
+  })
+}
+
+test "README.md shows its first study, and that study's report, just as they are" with scenarios {
+  with_tool(() => {
+    expect readme.contains("```json\n{first_study}```")
+    expect readme.contains("```text\n{report_on(first_study)}```")
   })
 }
